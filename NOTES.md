@@ -1,0 +1,15 @@
+# Notes
+
+## Open questions
+- **Is "indistinguishable" about two species, or about the tree in front of her?** We chose the tree. Where two species overlap in a feature that varies, the other name is accepted if this tree shows a form that both can have, and refused if it shows one that the other can't.
+- **Is a right name on too little evidence accepted?** We accept it, but call it a guess, and score it apart from an identification.
+- **Can a season hide a feature on some species only?** Not here. A feature's seasons hold for the whole table, so an evergreen's leaves would be hidden in winter like any others. The built-in trees all drop their leaves.
+
+## Rules that must always hold
+1. A species is ruled out only by something that I saw and that it can't have. Missing data never rules it out.
+2. The tree in front of me is never ruled out, and its own name is always accepted.
+3. I never see a feature that's out of season, and a second look shows the same as the first.
+4. Another name is accepted just when nothing that can be seen this season would rule it out.
+5. When I name the tree, I'm shown every lookalike that I didn't exclude, with an observation that really would separate it. If there's one that I could have made this season, I'm given that.
+6. Until I name the tree, the screen tells me nothing about it but what I inspected.
+7. A table that can't be understood is refused, with the place of the mistake.
