@@ -1,0 +1,135 @@
+// Reads a guide from a table in CSV, with a column for each feature and a row for each species.
+import csv
+import unicode
+import ./guide { Cell, Feature, Forms, Guide, Names, Season, Species }
+import ./wording
+
+pub const built_in: Str = embed "trees.csv"
+
+pub type Mistake =
+  | not_csv(Text)
+  | no_features
+  | no_species
+  | wrong_width(found: Size, expected: Size)
+  | no_name(column: Size)
+  | name_taken(Text)
+  | unknown_row(Text)
+  | repeated_row(Text)
+  | unknown_season(Text)
+  | doubtful_form(Text)
+
+pub data BadTable { line: Size, mistake: Mistake }
+
+pub fn BadTable.message(self) -> Text {
+  reason = match @mistake {
+    :not_csv(why) => "this isn't CSV: {why}"
+    :no_features => "the first row needs a heading for the species, and then one for each feature"
+    :no_species => "the table has no species"
+    :wrong_width(found, expected) =>
+      "this row has {found.with_noun("cell", "cells")}, but the first row has {expected}"
+    :no_name(column) => "column {column} needs a name"
+    :name_taken(name) => "\"{name}\" is already the name of a feature or a species"
+    :unknown_row(label) => "\"{label}\" isn't (seasons) or (tip)"
+    :repeated_row(label) => "there's already a {label} row"
+    :unknown_season(word) => "\"{word}\" isn't spring, summer, autumn, winter or all"
+    :doubtful_form(cell) => "\"{cell}\" mixes ? with data. For missing data, write ? alone"
+  }
+
+  "line {@line}: {reason}"
+}
+
+// What has been read so far. `taken` has the key words of every name.
+type Draft {
+  features: List<Feature> = [],
+  species: List<Species> = [],
+  taken: Set<List<Text>> = Set(),
+  labels: Set<Text> = Set(),
+}
+
+pub fn read(text: Str) -> Guide {
+  var reader = csv.reader(text, csv.guess_separator(text)), draft = Draft {}
+  while next_row(edit reader) {
+    draft.add_row(reader.row.map(cell => wording.tidy(cell))) catch mistake {
+      fail BadTable { line: reader.line, mistake }
+    }
+  }
+
+  if draft.species.is_empty() { fail BadTable { line: reader.line, mistake: :no_species } }
+  Guide { features: draft.features, species: draft.species }
+}
+
+fn next_row(edit reader: csv.Reader) -> Bool {
+  reader.next() catch e {
+    fail BadTable { line: e.line, mistake: :not_csv("{e.kind.message()}") }
+  }
+}
+
+fn Draft.add_row(edit self, row: [Text]) {
+  // A spreadsheet saves an empty row as a line of commas.
+  if row.all(cell => cell.is_empty()) { return }
+  if @features.is_empty() { return @add_features(row[1..]) }
+
+  width = @features.size + 1
+  if row.size != width { fail Mistake.wrong_width(row.size, width) }
+  if row[0].starts_with("(") { return @describe_features(unicode.lower(row[0]), row[1..]) }
+
+  names = @take_names(row[0], column: 1)
+  @species.push(Species { names, cells: row[1..].map(cell => read_cell(cell)) })
+}
+
+fn Draft.add_features(edit self, headings: [Text]) {
+  if headings.is_empty() { fail Mistake.no_features }
+  for at, heading in headings {
+    names = @take_names(heading, column: at + 2)
+    @features.push(Feature { names, seasons: copy Season.all })
+  }
+}
+
+fn Draft.describe_features(edit self, label: Str, cells: [Text]) {
+  if not @labels.add(label) { fail Mistake.repeated_row(label) }
+  match label {
+    "(seasons)" => for at, cell in cells { @features[at].seasons = read_seasons(cell) }
+    "(tip)" => for at, cell in cells { @features[at].tip = cell }
+    else => fail Mistake.unknown_row(label)
+  }
+}
+
+// The learner types features and species on the same line, so no two of them may share a name.
+fn Draft.take_names(edit self, cell: Str, column: Size) -> Names {
+  names = Names.of(alternatives(cell)) else fail Mistake.no_name(column)
+  for name in names {
+    key = wording.key_words(name)
+    if key.is_empty() { fail Mistake.no_name(column) }
+    if not @taken.add(key) { fail Mistake.name_taken(name) }
+  }
+
+  names
+}
+
+// Splits "smooth / scaly" or "smooth or scaly" into its parts.
+fn alternatives(cell: Str) -> List<Text> {
+  cell.replace(" or ", "/")
+    .split('/')
+    .map(part => wording.tidy(part))
+    .filter(part => not part.is_empty())
+}
+
+fn read_seasons(cell: Str) -> List<Season> {
+  words = wording.key_words(cell)
+  if cell.is_empty() or words == ["all"] { return copy Season.all }
+  if words.is_empty() { fail Mistake.unknown_season(cell) }
+
+  named = words.map(word => Season.from_name(word) else fail Mistake.unknown_season(word))
+  Season.all.filter(season => named.has(season))
+}
+
+fn read_cell(cell: Str) -> Cell {
+  if cell == "?" { return :missing }
+
+  // Taken as a form, a doubt such as "smooth?" would rule species out.
+  if cell.contains("?") { fail Mistake.doubtful_form(cell) }
+
+  var forms = List<Text>()
+  for form in alternatives(unicode.nfc(unicode.lower(cell))) { forms.push_unique(form) }
+  if Forms.of(forms) is some(known) { :one_of(known) } else { :missing }
+}

@@ -1,0 +1,82 @@
+fn cell_of(text: Str) -> Cell { read("tree,bark\nAsh,{text}\n").species[0].cells[0] }
+
+fn refusal(text: Str) -> Text {
+  _ = read(text) catch e { return e.message() }
+  "accepted"
+}
+
+test "a table gives features, seasons, tips and species" {
+  table_text = """
+    species,bark / trunk,buds
+    (Seasons),all,"Winter, autumn"
+    (tip),,Look closely.
+    Rowan / Mountain ash,smooth,?
+    """
+  expect read(table_text) == Guide {
+    features: [
+      Feature { names: ["bark", "trunk"], seasons: [:spring, :summer, :autumn, :winter] },
+      Feature { names: ["buds"], seasons: [:autumn, :winter], tip: "Look closely." },
+    ],
+    species: [Species { names: ["Rowan", "Mountain ash"], cells: [:one_of(["smooth"]), :missing] }],
+  }
+}
+
+test "a feature can be seen all year unless the table says otherwise" {
+  expect read("tree,bark\n{each("", "(seasons),\n")}Ash,smooth").features[0].seasons.size == 4
+}
+
+test "case, spacing and repeats don't make a new form" {
+  cell =
+    each("pale grey/scaly", " Pale  Grey / SCALY ", "pale grey or scaly", "pale grey/scaly/Scaly/")
+  expect cell_of(cell) == :one_of(["pale grey", "scaly"])
+}
+
+test "a blank or a question mark is missing data" {
+  expect cell_of(each("", " ", "?", " ? ", "/")) == :missing
+}
+
+test "a spreadsheet's export is read" {
+  exported = "\u{feff}tree;bark\r\n;\r\nAsh;smooth\r\n"
+  expect read(exported) == read("tree,bark\nAsh,smooth")
+}
+
+test "a mistake is reported with its line" {
+  expect refusal("") == "line 1: the table has no species"
+  expect refusal("tree,bark\nAsh\n") == "line 2: this row has 1 cell, but the first row has 2"
+  expect refusal("tree,bark\n\nAsh,a\nash!,b")
+    == `line 4: "ash!" is already the name of a feature or a species`
+  expect refusal("tree,bark\nAsh,\"smooth").starts_with("line 2: this isn't CSV")
+}
+
+test "each kind of mistake is refused" {
+  (text, expected) = each(
+    ("tree\nAsh", Mistake.no_features),
+    ("tree,bark\n(seasons),all", Mistake.no_species),
+    ("tree,bark\nAsh,grey,smooth", Mistake.wrong_width(3, 2)),
+    ("tree,bark,\nAsh,a,b", Mistake.no_name(3)),
+    ("tree,bark\n--,a", Mistake.no_name(1)),
+    ("tree,bark\nBark,a", Mistake.name_taken("Bark")),
+    ("tree,bark\n(season),all", Mistake.unknown_row("(season)")),
+    ("tree,bark\n(tip),a\n(tip),b", Mistake.repeated_row("(tip)")),
+    ("tree,bark\n(seasons),wintr", Mistake.unknown_season("wintr")),
+    ("tree,bark\n(seasons),?", Mistake.unknown_season("?")),
+    ("tree,bark\nAsh,smooth / ?", Mistake.doubtful_form("smooth / ?")),
+  )
+  _ = read(text) catch e {
+    expect e.mistake == expected
+    return
+  }
+
+  panic("it was accepted")
+}
+
+test "any text is read or refused, without a panic" (pieces: List<u8>, noise: Text) {
+  parts = [",", "\n", "\"", "/", "?", "(seasons)", "(tip)", "winter", "Ash", "é", noise[..]]
+  _ = refusal("tree,bark\n" + pieces.map(piece => parts[piece % parts.size]).join(""))
+  _ = refusal(noise)
+}
+
+test "the built-in table is read" {
+  trees = read(built_in)
+  expect trees.species.size == 16 and trees.features.size == 10
+}

@@ -1,0 +1,19 @@
+// Comparing and joining the words that people write.
+import unicode
+
+// Returns the text with one space between its words, and none around them.
+pub fn tidy(text: Str) -> Text { unicode.words(text).join(" ") }
+
+// Returns a name's words in a form that ignores case and punctuation.
+pub fn key_words(name: Str) -> List<Text> {
+  key = unicode.name_key(name).replace("'", "").replace("’", "")
+  unicode
+    .split_where(key, char => char.is_space() or unicode.is_punctuation_or_symbol(char))
+    .filter(word => not word.is_empty())
+    .map(word => "{word}")
+}
+
+expect tidy("  leaf \t edge\n") == "leaf edge"
+expect key_words(" Small-leaved  LIME?") == ["small", "leaved", "lime"]
+expect key_words("Père David’s maple") == ["père", "davids", "maple"]
+expect key_words("?!").is_empty()
