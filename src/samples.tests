@@ -1,0 +1,27 @@
+// A small guide for tests, and the positions of what's in it.
+import ./guide { Guide }
+import ./guide_csv
+
+pub const bark = 0
+pub const leaf_edge = 1
+pub const buds = 2
+
+pub const ash = 0
+pub const english_oak = 1
+pub const sessile_oak = 2
+pub const beech = 3
+pub const elm = 4
+
+// The oaks differ only in summer, the ash's bark varies, and nothing is known of the elm's.
+const table_text = """
+  species,bark,leaf edge / margin,buds
+  (seasons),all,summer,autumn winter
+  (tip),Look at chest height.,,
+  Ash,smooth / ridged,toothed,black
+  English oak,ridged,lobed,clustered
+  Sessile oak,ridged,wavy,clustered
+  Beech,smooth,wavy,pointed
+  Elm,?,toothed,round
+  """
+
+pub fn small_guide() -> Frozen<Guide> { Frozen.of(guide_csv.read(table_text)) }
