@@ -1,5 +1,7 @@
 // One hidden tree, and what the learner has seen of it. The tree is private to this module, so the
 // screen can't give it away.
+part verdict
+
 import random { Rng }
 import ./guide { Cell, Guide, Season, Species }
 

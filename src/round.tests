@@ -1,3 +1,4 @@
+import ./guide_csv
 import ./samples { ash, bark, beech, buds, elm, english_oak, leaf_edge, sessile_oak, small_guide }
 
 fn round_with(hidden: Size, season: Season, looks: [Size] = [], seed: Int = 0) -> Round {
@@ -44,4 +45,67 @@ test "trees of one species vary" {
   barks =
     Set.of(List.filled_by(20, seed => round_with(ash, :winter, seed: seed).forms[bark] else ""))
   expect barks == Set.of(["smooth", "ridged"])
+}
+
+fn seen(feature: Size, form: Str) -> Observation { Observation { feature, form } }
+
+test "a name with every lookalike excluded is an identification" {
+  verdict = round_with(beech, :winter, [buds]).name(beech)
+  expect verdict.outcome == :identified and verdict.lookalikes.is_empty()
+}
+
+test "a right name on too little evidence is a guess, and its lookalikes are shown" {
+  verdict = round_with(beech, :winter, [bark]).name(beech)
+  expect verdict.outcome == :guessed
+  expect verdict.lookalikes == [
+    Lookalike { species: ash, separator: :this_season(seen(buds, "pointed")) },
+    Lookalike { species: elm, separator: :this_season(seen(buds, "pointed")) },
+  ]
+}
+
+test "the separator is the look that excludes the most lookalikes" {
+  // The bark would exclude the oaks too, but the buds exclude everything.
+  verdict = round_with(beech, :winter).name(beech)
+  expect verdict.lookalikes.size == 4
+  expect verdict.lookalikes.all(each => each.separator == :this_season(seen(buds, "pointed")))
+}
+
+test "either oak is accepted in winter, but not in summer" {
+  in_winter = round_with(english_oak, :winter, [buds]).name(each(english_oak, sessile_oak))
+  expect in_winter.outcome == :identified
+  expect in_winter.lookalikes
+    == [Lookalike { species: sessile_oak, separator: :other_season(seen(leaf_edge, "lobed")) }]
+  expect round_with(english_oak, :summer, [bark]).name(sessile_oak).outcome == :mistaken
+}
+
+test "a wrong name comes with the observation that had ruled it out" {
+  verdict = round_with(beech, :winter, [bark]).name(english_oak)
+  expect verdict.outcome == :mistaken and verdict.overlooked == seen(bark, "smooth")
+  expect round_with(beech, :winter, [bark]).name(ash).overlooked is none
+}
+
+test "a species that overlaps is accepted only if this tree is in the overlap" {
+  round = round_with(ash, :spring, [bark], seed: each(0..10))
+  expect (round.name(beech).outcome == :identified) == (round.forms[bark] == "smooth")
+}
+
+test "missing data can leave a name acceptable" {
+  expect round_with(beech, :spring, [bark]).name(elm).outcome == :identified
+  expect round_with(elm, :spring).name(beech).outcome == :identified
+}
+
+test "an identification needs no look that the learner couldn't take" (seed: u8) {
+  trees = Frozen.of(guide_csv.read(guide_csv.built_in))
+  var rng = random.new(seed)
+  hidden = rng.below(trees.species.size)
+  var round = Round.new(trees, Season.all[rng.below(4)], hidden, edit rng)
+
+  // Taking the looks that a verdict suggests is enough to settle it.
+  for lookalike in round.name(hidden).lookalikes {
+    if lookalike.separator is :this_season(look) {
+      expect round.inspect(look.feature) == :seen(look)
+    }
+  }
+
+  expect round.name(hidden).outcome == :identified
 }
