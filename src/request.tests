@@ -1,0 +1,43 @@
+import ./guide_csv
+
+// Describes how the built-in guide takes this text.
+fn meaning(typed: Str) -> Text {
+  trees = guide_csv.read(guide_csv.built_in)
+  match understand(trees, typed) {
+    :exact(topic) => "{topic.title(trees)}"
+    :partial(topic) => "partly {topic.title(trees)}"
+    :ambiguous(found) => found.map(topic => topic.title(trees)).join(" or ")
+    :unknown => "unknown"
+  }
+}
+
+test "the specification's requests are understood" {
+  typed = each("bark", "leaf edge", "buds")
+  expect meaning(typed) == typed
+}
+
+test "case, punctuation, other names and a sentence around them don't matter" {
+  expect meaning(each(" LEAF-EDGE ", "margin", "look at the leaf edge")) == "leaf edge"
+  expect meaning(each("mountain ash", "I think it's a rowan tree!")) == "Rowan"
+}
+
+test "a whole name wins over a longer one that contains it" {
+  expect meaning(each("ash", "is it an ash?")) == "Ash"
+}
+
+test "part of a name is enough if nothing else fits" {
+  expect meaning(each("edge", "l ed", "edges of the leaf")) == "partly leaf edge"
+  expect meaning("syc") == "partly Sycamore"
+  expect meaning("oak") == "English oak or Sessile oak"
+}
+
+test "anything else is unknown" {
+  expect meaning(each("", " ", "?", "the tree", "roots", "not beech")) == "unknown"
+}
+
+test "every name in a table can be typed, even one made of filler" {
+  trees = guide_csv.read(each(guide_csv.built_in, "tree,look,the look\nA,x,y\nA tree,x,y"))
+  for topic in topics(trees) {
+    for name in topic.names(trees) { expect understand(trees, name) == :exact(topic) }
+  }
+}
