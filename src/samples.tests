@@ -1,5 +1,6 @@
 // A small guide for tests, and the positions of what's in it.
-import ./guide { Guide }
+import ./app { App }
+import ./guide { Guide, Season }
 import ./guide_csv
 
 pub const bark = 0
@@ -25,3 +26,13 @@ const table_text = """
   """
 
 pub fn small_guide() -> Frozen<Guide> { Frozen.of(guide_csv.read(table_text)) }
+
+// Returns a quiz on the small guide whose first tree is of this species.
+pub fn app_with(hidden: Size, season: Season) -> App {
+  for seed in 0..100 {
+    app = App.new(small_guide(), season, seed)
+    if app.round.name(hidden).hidden == hidden { return app }
+  }
+
+  panic("no seed deals that species")
+}

@@ -17,3 +17,12 @@ expect tidy("  leaf \t edge\n") == "leaf edge"
 expect key_words(" Small-leaved  LIME?") == ["small", "leaved", "lime"]
 expect key_words("Père David’s maple") == ["père", "davids", "maple"]
 expect key_words("?!").is_empty()
+
+// Joins the items as in "a, b or c", where `conjunction` is the "or".
+pub fn series(items: [Text], conjunction: Str) -> Text {
+  last = items.last() else return ""
+  if items.size == 1 { return last }
+  "{items[..items.size - 1].join(", ")} {conjunction} {last}"
+}
+
+expect series(["a"], "or") == "a" and series(["a", "b", "c"], "and") == "a, b and c"

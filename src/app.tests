@@ -1,0 +1,49 @@
+import ./round { Observation }
+import ./samples { app_with, beech, buds, leaf_edge, small_guide }
+
+fn App.enter(edit self, line: Str) {
+  @typed = line
+  @submit()
+}
+
+test "a feature is inspected, if it's in season" {
+  var app = app_with(beech, :winter)
+  app.enter("bud")
+  expect app.reply == :looked(buds, :seen(Observation { feature: buds, form: "pointed" }))
+  app.enter("leaf edge")
+  expect app.reply == :looked(leaf_edge, :out_of_season) and app.typed.is_empty()
+}
+
+test "a line that isn't understood costs nothing" {
+  var app = app_with(beech, :winter)
+  app.enter(each("", "roots", "oak"))
+  expect app.verdict is none and app.round.observations.is_empty()
+}
+
+test "part of a species' name is filled in, and a second Enter names it" {
+  var app = app_with(beech, :winter)
+  app.enter("bee")
+  expect app.typed == "Beech" and app.verdict is none
+  app.submit()
+  expect app.verdict?.outcome == :guessed
+}
+
+test "a tree is scored once, and the next starts afresh" {
+  var app = app_with(beech, :winter)
+  for line in ["buds", "ash", "beech"] { app.enter(line) }
+  expect app.outcomes == [:mistaken]
+  app.next_tree()
+  expect app.verdict is none and app.round.observations.is_empty() and app.tally(:mistaken) == 1
+}
+
+test "every species is dealt, in every season that's allowed" {
+  fixed: Season? = each(none, Season.autumn)
+  var app = App.new(small_guide(), fixed, 1), dealt = Set<(Size, Season)>()
+  for _ in 0..200 {
+    _ = dealt.add((app.round.name(0).hidden, app.round.season))
+    expect fixed is none or app.round.season == fixed
+    app.next_tree()
+  }
+
+  expect dealt.size == if fixed is none { 20 } else { 5 }
+}

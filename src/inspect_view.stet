@@ -1,0 +1,85 @@
+// The screen on which the learner inspects the tree: her notes, the last reply, and a line to type
+// on.
+import unicode
+import extra/term_ui as ui
+import extra/tui { Run }
+import ./app { App, Reply }
+import ./phrases { caution, faint, run, strong }
+import ./round { Round }
+import ./wording
+
+// How many of an ambiguous request's meanings are spelled out.
+const max_choices = 5
+
+pub fn show(edit app: App) {
+  notes(app.round)
+  ui.column(
+    height: :fixed(3),
+    padding: (2, 0),
+    () => ui.styled_text(reply_runs(app.round, app.reply)),
+  )
+  ui.panel("Inspect a feature, or name the tree", padding: (1, 0), () => {
+    if ui.text_input("request", edit app.typed, placeholder: "type here, then press Enter") {
+      app.submit()
+    }
+  })
+
+  if not app.typed.is_empty() and ui.is_pressed(:escape, help: "clear") { app.typed.clear() }
+}
+
+fn notes(round: Round) {
+  features = round.guide.features
+  name_width = features.map(feature => unicode.display_width(feature.name())).max() else 0
+  ui.panel("Your notes on a tree in {round.season.name}", padding: (1, 0), () => {
+    ui.scroll_list("notes", features.size, takes_focus: false, at => ui.row(gap: 2, () => {
+      feature = features[at]
+      width: ui.Length = :fixed(name_width)
+      if round.observations.first_where(seen => seen.feature == at) is some(seen) {
+        ui.label(feature.name(), width: width)
+        ui.text(phrases.form_text(seen), style: strong, width: :fill)
+      } else if feature.is_visible_in(round.season) {
+        ui.label(feature.name(), width: width)
+        ui.label("?")
+      } else {
+        ui.label(feature.name(), style: faint, width: width)
+        ui.label("not in {round.season.name}", style: faint)
+      }
+    }))
+  })
+}
+
+fn reply_runs(round: Round, reply: Reply) -> List<Run> {
+  trees = round.guide
+  match reply {
+    :welcome => [
+      run(
+        "It's {round.season.name}, and there's a tree that you don't know. "
+          + "What would you look at first? Name it when nothing else could fit."
+      ),
+    ]
+    :looked(feature, :seen(seen)) => [
+      run(phrases.observation_text(trees, seen), strong),
+      if seen.form is none {
+        run("\nThat rules nothing out.")
+      } else {
+        run("\n{trees.features[feature].tip}", faint)
+      },
+    ]
+    :looked(at, :out_of_season) => {
+      feature = trees.features[at]
+      [
+        run(
+          "You can't see the {feature.name()} in {round.season.name}, only {phrases.when_visible(feature)}.",
+          caution,
+        ),
+      ]
+    }
+    :confirm(at) => [run("Press Enter again to name it {trees.species[at].name()}.", caution)]
+    :ambiguous(topics) => {
+      var choices = topics.first_items(max_choices).map(topic => "{topic.title(trees)}")
+      if topics.size > max_choices { choices.push("another") }
+      [run("Do you mean {wording.series(choices, "or")}?", caution)]
+    }
+    :unknown(typed) => [run("The guide has no feature or species called \"{typed}\".", caution)]
+  }
+}

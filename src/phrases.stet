@@ -1,0 +1,24 @@
+// Phrases and styles that several screens share.
+import extra/tui { Run, Style }
+import ./guide { Feature, Guide, Season }
+import ./round { Observation }
+import ./wording
+
+pub const strong = Style { bold: true }
+pub const faint = Style { dim: true }
+pub const caution = Style { color: :yellow }
+
+pub fn run(text: Str, style: Style = Style {}) -> Run { Run { text, style } }
+
+pub fn form_text(seen: Observation) -> Str { seen.form else "no data for this tree" }
+
+// As in "bark: smooth".
+pub fn observation_text(trees: Guide, seen: Observation) -> Text {
+  "{trees.features[seen.feature].name()}: {form_text(seen)}"
+}
+
+// As in "in autumn or winter".
+pub fn when_visible(feature: Feature) -> Text {
+  if feature.seasons.size == Season.all.size { return "all year" }
+  "in {wording.series(feature.seasons.map(season => "{season.name}"), "or")}"
+}
