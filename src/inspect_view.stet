@@ -1,6 +1,5 @@
 // The screen on which the learner inspects the tree: her notes, the last reply, and a line to type
 // on.
-import unicode
 import extra/term_ui as ui
 import extra/tui { Run }
 import ./app { App, Reply }
@@ -29,7 +28,7 @@ pub fn show(edit app: App) {
 
 fn notes(round: Round) {
   features = round.guide.features
-  name_width = features.map(feature => unicode.display_width(feature.name())).max() else 0
+  name_width = phrases.widest(features.map(feature => feature.name()))
   ui.panel("Your notes on a tree in {round.season.name}", padding: (1, 0), () => {
     ui.scroll_list("notes", features.size, takes_focus: false, at => ui.row(gap: 2, () => {
       feature = features[at]

@@ -1,6 +1,7 @@
 // Phrases and styles that several screens share.
+import unicode
 import extra/tui { Run, Style }
-import ./guide { Feature, Guide, Season }
+import ./guide { Cell, Feature, Guide, Season }
 import ./round { Observation }
 import ./wording
 
@@ -22,3 +23,13 @@ pub fn when_visible(feature: Feature) -> Text {
   if feature.seasons.size == Season.all.size { return "all year" }
   "in {wording.series(feature.seasons.map(season => "{season.name}"), "or")}"
 }
+
+pub fn cell_text(cell: Cell) -> Text {
+  match cell {
+    :missing => "no data"
+    :one_of(forms) => forms.join(" or ")
+  }
+}
+
+// Returns the width of a column that holds these names.
+pub fn widest(names: [Str]) -> Size { names.map(name => unicode.display_width(name)).max() else 0 }

@@ -3,14 +3,16 @@ import extra/term_ui as ui
 import extra/tui { Style }
 import ./app { App }
 import ./inspect_view
+import ./verdict_view
 
 // This runs again after every key, so change the state only inside a handler.
 pub fn show(edit app: App) {
   title_bar(app)
   if app.verdict is some(verdict) {
-    ui.text("{verdict.outcome.name}: it was {app.round.guide.species[verdict.hidden].name()}")
-    ui.spacer()
-    if ui.is_pressed(:enter, help: "next tree") { app.next_tree() }
+    verdict_view.show(app.round, verdict)
+
+    // This isn't Enter, so that pressing that once too often can't skip the verdict.
+    if ui.is_pressed(:char('n'), help: "next tree") { app.next_tree() }
   } else {
     inspect_view.show(edit app)
   }

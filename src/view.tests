@@ -1,5 +1,7 @@
 // A Session runs the view with no terminal.
-import ./samples { app_with, beech, elm }
+import ./guide_csv
+import ./wording
+import ./samples { app_with, beech, elm, english_oak }
 
 fn render(edit session: ui.Session, edit app: App) -> Text {
   session.render((edit provider) => with ui.View = edit provider { show(edit app) }).text()
@@ -40,8 +42,8 @@ test "Escape clears the line" {
   expect screen_after(app_with(beech, :winter), "roots\x1bbuds\r").contains("buds: pointed")
 }
 
-test "naming the tree scores it, and Enter brings another" {
-  screen = screen_after(app_with(beech, :winter), "buds\rbeech\r\r")
+test "naming the tree scores it, and n brings another" {
+  screen = screen_after(app_with(beech, :winter), "buds\rbeech\rn")
   expect screen.contains("1 identified, 0 guessed, 0 wrong") and screen.contains("buds       ?")
 }
 
@@ -49,4 +51,45 @@ test "the screen gives away nothing but what was inspected" {
   keys = each("", "margin\r", "oak\r", "bee\r", "roots\r")
   expect screen_after(app_with(each(0..5), :winter), keys)
     == screen_after(app_with(elm, :winter), keys)
+}
+
+// Returns the screen's words without its borders, so that a test needn't know where lines wrap.
+fn words_after(take app: App, keys: Str) -> Text {
+  wording.tidy(screen_after(app, keys).replace("│", " "))
+}
+
+test "each verdict is explained" {
+  (hidden, keys, expected) = each(
+    (beech, "buds\rbeech\r\r", "Identified! It was Beech. Your observations ruled out every other"),
+    (beech, "bark\rash\r", "Not this time. It was Beech, not Ash."),
+    (beech, "buds\rash\r", "You had already ruled out Ash (black) when you saw buds: pointed."),
+    (
+      english_oak,
+      "buds\rsessile oak\r",
+      "Identified! It was English oak, but nothing that you can "
+        + "see in winter tells this tree from Sessile oak, so either name is accepted.",
+    ),
+  )
+  expect words_after(app_with(hidden, :winter), keys).contains(expected)
+}
+
+test "lookalikes are listed under the observation that would separate them" {
+  expect words_after(app_with(english_oak, :winter), "bark\renglish oak\r").contains(
+    "Accepted, but it was a guess. It was English oak. 3 lookalikes weren't ruled out. "
+      + "Look at the buds. On this tree: clustered Ash black Elm round "
+      + "No look in winter would help. Come back in summer for the leaf edge. On this tree: lobed "
+      + "Sessile oak wavy"
+  )
+}
+
+test "species that the guide can never separate are said to be so" {
+  twins = Frozen.of(guide_csv.read("tree,bark\nAsh,smooth\nElm,?"))
+  expect words_after(App.new(twins, none, each(0..4)), "ash\r")
+    .contains("Nothing in the guide would rule out, in any season:")
+}
+
+test "a verdict that's too long for the screen scrolls" {
+  app = app_with(beech, :winter)
+  expect not screen_after(app, "beech\r", (80, 10)).contains("Elm")
+  expect screen_after(app, "beech\r\x1b[F", (80, 10)).contains("Elm")
 }

@@ -1,0 +1,100 @@
+// The screen that follows a name: whether it's accepted, and what else the tree could have been.
+import extra/term_ui as ui
+import extra/tui { Style }
+import ./guide { Guide }
+import ./phrases { caution, faint, run, strong }
+import ./round { Lookalike, Outcome, Round, Separator, Verdict }
+
+table headline(outcome: Outcome) -> (Str, Style) {
+  :identified => ("Identified!", Style { color: :green, bold: true })
+  :guessed    => ("Accepted, but it was a guess.", Style { color: :yellow, bold: true })
+  :mistaken   => ("Not this time.", Style { color: :red, bold: true })
+}
+
+pub fn show(round: Round, verdict: Verdict) {
+  ui.panel("The tree in {round.season.name}", padding: (1, 0), () => ui.scroll("verdict", () => {
+    ui.column(gap: 1, () => {
+      (title, style) = headline(verdict.outcome)
+      ui.styled_text([run(title, style), run(" {explanation(round, verdict)}")])
+      lookalikes(round, verdict.lookalikes)
+    })
+  }))
+}
+
+fn explanation(round: Round, verdict: Verdict) -> Text {
+  trees = round.guide
+  hidden = trees.species[verdict.hidden].name()
+  named = trees.species[verdict.named]
+  if verdict.named == verdict.hidden { return "It was {hidden}." }
+  if verdict.outcome is not :mistaken {
+    return "It was {hidden}, but nothing that you can see in {round.season.name} tells this tree "
+      + "from {named.name()}, so either name is accepted."
+  }
+
+  seen = verdict.overlooked else return "It was {hidden}, not {named.name()}."
+  "It was {hidden}. You had already ruled out {named.name()} "
+    + "({phrases.cell_text(named.cells[seen.feature])}) when you saw "
+    + "{phrases.observation_text(trees, seen)}."
+}
+
+fn lookalikes(round: Round, all: [Lookalike]) {
+  if all.is_empty() {
+    return ui.text("Your observations ruled out every other species.")
+  }
+
+  ui.text(
+    "{all.size.with_noun("lookalike wasn't", "lookalikes weren't")} ruled out.",
+    style: strong,
+  )
+  var groups = Map<Separator, List<Size>>()
+  for each in all.sorted_by(each => rank(each.separator)) {
+    groups.get_or_insert(each.separator, []).push(each.species)
+  }
+
+  width = phrases.widest(all.map(each => round.guide.species[each.species].name()))
+  for separator, species in groups {
+    ui.column(() => {
+      advice(round, separator)
+      for at in species { lookalike_row(round.guide, at, separator, width) }
+    })
+  }
+}
+
+// What she could have done comes first.
+table rank(separator: Separator) -> Int {
+  :this_season(_)  => 0
+  :other_season(_) => 1
+  :nothing         => 2
+}
+
+fn advice(round: Round, separator: Separator) {
+  match separator {
+    :this_season(seen) => ui.styled_text([
+      run("Look at the {round.guide.features[seen.feature].name()}.", caution),
+      run(" On this tree: "),
+      run(phrases.form_text(seen), strong),
+    ])
+    :other_season(seen) => {
+      feature = round.guide.features[seen.feature]
+      ui.styled_text([
+        run(
+          "No look in {round.season.name} would help. Come back {phrases.when_visible(feature)} "
+            + "for the {feature.name()}. On this tree: "
+        ),
+        run(phrases.form_text(seen), strong),
+      ])
+    }
+    :nothing => ui.text("Nothing in the guide would rule out, in any season:")
+  }
+}
+
+// Shows a lookalike, and what it would have had instead.
+fn lookalike_row(trees: Guide, at: Size, separator: Separator, width: Size) {
+  species = trees.species[at]
+  ui.row(gap: 2, padding: (2, 0), () => {
+    ui.label(species.name(), width: :fixed(width))
+    if separator is :this_season(seen) | :other_season(seen) {
+      ui.text(phrases.cell_text(species.cells[seen.feature]), style: faint, width: :fill)
+    }
+  })
+}
