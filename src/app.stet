@@ -15,6 +15,8 @@ pub type Reply =
 // `verdict` is none until the tree is named. `outcomes` has one for each tree that has been.
 pub type App {
   pub typed: Text = "",
+  pub is_guide_open: Bool = false,
+  pub guide_page: Size = 0,  // a position in `request.topics`
   pub readonly round: Round,
   pub readonly reply: Reply = :welcome,
   pub readonly verdict: Verdict? = none,
@@ -45,7 +47,7 @@ pub fn App.submit(edit self) {
 
   typed = replace(edit @typed, "")
   match request.understand(@round.guide, typed) {
-    :exact(:feature(at)) | :partial(:feature(at)) => @reply = :looked(at, @round.inspect(at))
+    :exact(:feature(at)) | :partial(:feature(at)) => @inspect(at)
     :exact(:species(at)) => @name_tree(at)
     // Naming ends the round, so part of a name only fills in the rest.
     :partial(:species(at)) => {
@@ -55,6 +57,13 @@ pub fn App.submit(edit self) {
     :ambiguous(topics) => @reply = :ambiguous(topics)
     :unknown => @reply = :unknown(typed)
   }
+}
+
+fn App.inspect(edit self, feature: Size) {
+  @reply = :looked(feature, @round.inspect(feature))
+
+  // The guide next opens at this feature. The features are its first pages.
+  @guide_page = feature
 }
 
 fn App.name_tree(edit self, species: Size) {

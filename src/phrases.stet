@@ -5,11 +5,12 @@ import ./guide { Cell, Feature, Guide, Season }
 import ./round { Observation }
 import ./wording
 
+pub const plain = Style {}
 pub const strong = Style { bold: true }
 pub const faint = Style { dim: true }
 pub const caution = Style { color: :yellow }
 
-pub fn run(text: Str, style: Style = Style {}) -> Run { Run { text, style } }
+pub fn run(text: Str, style: Style = plain) -> Run { Run { text, style } }
 
 pub fn form_text(seen: Observation) -> Str { seen.form else "no data for this tree" }
 

@@ -2,19 +2,27 @@
 import extra/term_ui as ui
 import extra/tui { Style }
 import ./app { App }
+import ./guide_view
 import ./inspect_view
 import ./verdict_view
 
 // This runs again after every key, so change the state only inside a handler.
 pub fn show(edit app: App) {
   title_bar(app)
-  if app.verdict is some(verdict) {
+  if app.is_guide_open {
+    guide_view.show(edit app)
+    if ui.is_pressed(:escape) { app.is_guide_open = false }
+  } else if app.verdict is some(verdict) {
     verdict_view.show(app.round, verdict)
 
     // This isn't Enter, so that pressing that once too often can't skip the verdict.
     if ui.is_pressed(:char('n'), help: "next tree") { app.next_tree() }
   } else {
     inspect_view.show(edit app)
+  }
+
+  if ui.is_pressed(:tab, help: if app.is_guide_open { "back" } else { "field guide" }) {
+    app.is_guide_open = not app.is_guide_open
   }
 
   if ui.is_pressed(:char('q'), mods: :ctrl, help: "quit") { ui.quit() }

@@ -48,7 +48,7 @@ test "naming the tree scores it, and n brings another" {
 }
 
 test "the screen gives away nothing but what was inspected" {
-  keys = each("", "margin\r", "oak\r", "bee\r", "roots\r")
+  keys = each("", "margin\r", "oak\r", "bee\r", "roots\r", "buds\x1b\t")
   expect screen_after(app_with(each(0..5), :winter), keys)
     == screen_after(app_with(elm, :winter), keys)
 }
@@ -92,4 +92,53 @@ test "a verdict that's too long for the screen scrolls" {
   app = app_with(beech, :winter)
   expect not screen_after(app, "beech\r", (80, 10)).contains("Elm")
   expect screen_after(app, "beech\r\x1b[F", (80, 10)).contains("Elm")
+}
+
+const down = "\x1b[B"
+const right = "\x1b[C"
+
+test "the guide opens at the last feature inspected, and marks what was seen" {
+  expect words_after(app_with(beech, :winter), "buds\r\t").contains("pointed (your tree): Beech")
+
+  page = screen_after(app_with(beech, :winter), "\t")
+  expect page.contains("smooth: Ash, Beech") and page.contains("no data, so could be any: Elm")
+}
+
+test "the guide has a page for each species" {
+  expect screen_after(app_with(beech, :winter), "\t{down.repeat(3)}")
+    .contains("bark       smooth or ridged")
+}
+
+test "a long page of the guide scrolls" {
+  app = app_with(beech, :winter)
+  expect not screen_after(app, "\t", (80, 7)).contains("no data")
+  expect screen_after(app, "\t{right}", (80, 7)).contains("no data")
+}
+
+test "a half-typed line is still there after the guide" {
+  back = each("\t", "\x1b")
+  expect screen_after(app_with(beech, :winter), "ba\t{back}rk\r").contains("bark: smooth")
+}
+
+test "no run of keys breaks the screen, at any size" (choices: List<u8>, columns: u8, rows: u8) {
+  keys = [
+    "\t",
+    "\r",
+    "\x1b",
+    "n",
+    "b",
+    "bark\r",
+    "buds\r",
+    "oak\r",
+    "ash\r",
+    "é木",
+    down,
+    right,
+    "\x1b[F",
+  ]
+  var app = app_with(beech, :winter), session = ui.Session.new((columns % 100, rows % 30))
+  for choice in choices.first_items(40) {
+    session.send_keys(keys[choice % keys.size], uses_alt: false)
+    _ = render(edit session, edit app)
+  }
 }
