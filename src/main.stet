@@ -1,17 +1,29 @@
-// ask-tree
+// ask-tree [TABLE]
 //
 // Runs the quiz on the terminal until the learner quits.
 import cli
 import io
 import screen_io { ScreenIo }
+import system
 import terminal
 import extra/term_ui as ui
 import ./app { App }
+import ./guide { Guide, Season }
 import ./guide_csv
 import ./view
 
-// Hides a tree for you to identify.
-data Options is cli.Cli {}
+// Hides a tree for you to identify. TABLE is a CSV file of species to use in place of the built-in
+// ones.
+data Options {
+  table_file: cli.File?,
+  season: Season?,    // stay in one season
+  seed: Int?,         // get the same trees each time
+  print_table: Bool,  // print the built-in table, to save and edit
+} where not (print_table and table_file is not none), "--print-table doesn't take a TABLE"
+
+Options is cli.Cli {
+  table_file as "TABLE", season as "--season", seed as "--seed N"
+}
 
 // How long the program has to finish after a signal such as SIGTERM.
 const time_to_stop = 5s
@@ -29,10 +41,28 @@ fn run_on_screen(edit app: App) -> ui.Ending {
   ending
 }
 
+fn load_guide(file: cli.File?) -> Guide {
+  text = if file is some(own) { io.read_text(own.path()) } else { guide_csv.built_in }
+  guide_csv.read(text)
+}
+
 fn main() -> u8 {
-  _ = cli.read<Options>("ask-tree") catch e { return cli.report(e) }
-  trees = guide_csv.read(guide_csv.built_in) catch _ { panic("the built-in table is valid") }
-  var app = App.new(Frozen.of(trees), none, Random.below(Int.max_value()))
+  options = cli.read<Options>("ask-tree") catch e { return cli.report(e) }
+  if options.print_table {
+    Console.print(guide_csv.built_in.trim_end())
+    return 0
+  }
+
+  trees = load_guide(options.table_file) catch e {
+    return match e {
+      io.Error(problem) => io.report(1, "ask-tree: can't read the table: {problem}")
+      guide_csv.BadTable(problem) =>
+        io.report(1, "ask-tree: in the table, {system.unquoted_line(problem.message())}")
+    }
+  }
+
+  seed = options.seed else Random.below(Int.max_value())
+  var app = App.new(Frozen.of(trees), options.season, seed)
   ending = run_on_screen(edit app) catch e {
     return io.report(1, "ask-tree: can't use the terminal: {e}")
   }

@@ -1,9 +1,10 @@
 // These tests run the real main on a fake terminal. Time is simulated, so waiting takes no time.
 import sockets { FakeSignals }
-import system { FakeEnv, FakeLog, FakeStdin, FakeStdout }
+import system { FakeDisk, FakeEnv, FakeLog, FakeStdin, FakeStdout }
 import unix { FakeTerminal }
 
 with Env = FakeEnv.new(),
+  Fs, Disk = FakeDisk.new(),
   Log = FakeLog.new(),
   Signals = FakeSignals.new(),
   Stdin = FakeStdin { input: [], stays_open: true },
@@ -35,4 +36,42 @@ test "the terminal is put back after SIGTERM" {
 test "it says so if there's no terminal" {
   Terminal.attached = false
   expect main() == 1 and Log.lines.any(line => line.contains("can't use the terminal"))
+}
+
+fn use_table(text: Str) {
+  Fs.files["mine.csv"] = copy text.bytes
+  Env.arguments = ["mine.csv", "--season", "winter"]
+}
+
+test "the learner's own table and season are used" {
+  run_as_written()
+  use_table("tree,needles\nYew,flat")
+  Stdin.after(1s, "needles\r")
+  Stdin.after(2s, "yew\r")
+  Stdin.after(3s, "\x11")
+  expect main() == 0
+  expect ["winter", "needles: flat", "Identified!"].all(text => Stdout.out.contains(text))
+}
+
+test "a table with a mistake is refused before the screen is taken" {
+  use_table("tree,needles\nYew,flat,dark")
+  expect main() == 1 and Stdout.out.is_empty()
+  expect Log.lines
+    == ["ask-tree: in the table, line 2: this row has 3 cells, but the first row has 2"]
+}
+
+test "a table that isn't there is reported" {
+  Env.arguments = ["mine.csv"]
+  expect main() == 1 and Log.lines.any(line => line.contains("no such file"))
+}
+
+test "--print-table prints the built-in table" {
+  Env.arguments = ["--print-table"]
+  expect main() == 0 and Stdout.out == guide_csv.built_in
+}
+
+test "a wrong command line is refused" {
+  Env.arguments =
+    each("--season monsoon", "--seed x", "--print-table a.csv").words().map(word => "{word}")
+  expect main() == 2
 }
