@@ -1,6 +1,7 @@
 // The screen that follows a name: whether it's accepted, and what else the tree could have been.
 import extra/term_ui as ui
 import extra/tui { Style }
+import ./coach
 import ./guide { Guide }
 import ./phrases { caution, faint, run, strong }
 import ./round { Lookalike, Outcome, Round, Separator, Verdict }
@@ -17,6 +18,7 @@ pub fn show(round: Round, verdict: Verdict) {
       (title, style) = headline(verdict.outcome)
       ui.styled_text([run(title, style), run(" {explanation(round, verdict)}")])
       lookalikes(round, verdict.lookalikes)
+      review(round)
     })
   }))
 }
@@ -97,4 +99,28 @@ fn lookalike_row(trees: Guide, at: Size, separator: Separator, width: Size) {
       ui.text(phrases.cell_text(species.cells[seen.feature]), style: faint, width: :fill)
     }
   })
+}
+
+// Sets the looks that she took beside the best one to start with.
+fn review(round: Round) {
+  trees = round.guide
+  if not round.observations.is_empty() {
+    ui.column(() => {
+      ui.text("Your looks, starting from {trees.species.size} species:")
+      for at, left in coach.species_left(round) {
+        ui.row(gap: 2, padding: (2, 0), () => {
+          ui.label("{left} left", align: :right, width: :fixed("{trees.species.size} left".size))
+          ui.text(phrases.observation_text(trees, round.observations[at]), width: :fill)
+        })
+      }
+    })
+  }
+
+  if coach.best_first_look(trees, round.season) is some(look) {
+    ui.styled_text([
+      run("Best first look in {round.season.name}: "),
+      run(trees.features[look.feature].name(), strong),
+      run(", which leaves {look.average_left.to_fixed(1)} species on average."),
+    ])
+  }
 }
