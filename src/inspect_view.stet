@@ -4,14 +4,22 @@ import extra/term_ui as ui
 import extra/tui { Run }
 import ./app { App, Reply }
 import ./phrases { caution, faint, run, strong }
+import ./picture
 import ./round { Round }
 import ./wording
 
 // How many of an ambiguous request's meanings are spelled out.
 const max_choices = 5
 
+// The picture is left out if it would squeeze the notes below this.
+const min_notes_columns = 48
+
 pub fn show(edit app: App) {
-  notes(app.round)
+  ui.with_size((columns, _) => ui.row(height: :fill, () => {
+    notes(app.round)
+    if columns >= min_notes_columns + picture.columns { picture.show(app.round.season) }
+  }))
+
   ui.column(
     height: :fixed(3),
     padding: (2, 0),
@@ -29,7 +37,7 @@ pub fn show(edit app: App) {
 fn notes(round: Round) {
   features = round.guide.features
   name_width = phrases.widest(features.map(feature => feature.name()))
-  ui.panel("Your notes on a tree in {round.season.name}", padding: (1, 0), () => {
+  ui.panel("Your notes on a tree in {round.season.name}", width: :fill, padding: (1, 0), () => {
     ui.scroll_list("notes", features.size, takes_focus: false, at => ui.row(gap: 2, () => {
       feature = features[at]
       width: ui.Length = :fixed(name_width)

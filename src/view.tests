@@ -149,3 +149,16 @@ test "the verdict reviews her looks, and says which is best to start with" {
       + "Best first look in winter: buds, which leaves 1.4 species on average."
   )
 }
+
+test "the tree is drawn in leaf or bare, if there's room" {
+  expect screen_after(app_with(beech, :summer), "").contains("&&")
+  bare = screen_after(app_with(beech, :winter), "")
+  expect bare.contains("|||") and not bare.contains("&")
+  expect not screen_after(app_with(beech, :summer), "", (60, 24)).contains("|||")
+}
+
+test "notes that don't fit scroll" {
+  app = app_with(beech, :winter)
+  expect not screen_after(app, "", (60, 12)).contains("buds")
+  expect screen_after(app, "\x1b[6~", (60, 12)).contains("buds")
+}
