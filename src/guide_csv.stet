@@ -6,6 +6,9 @@ import ./wording
 
 pub const built_in: Str = embed "trees.csv"
 
+// Taken as a form, any of these would let missing data rule a species out.
+const words_for_missing = ["?", "-", "–", "—", "n/a", "na", "no data", "unknown"]
+
 pub type Mistake =
   | not_csv(Text)
   | no_features
@@ -124,12 +127,13 @@ fn read_seasons(cell: Str) -> List<Season> {
 }
 
 fn read_cell(cell: Str) -> Cell {
-  if cell == "?" { return :missing }
+  text = unicode.nfc(unicode.lower(cell))
+  if words_for_missing.any(each => each == text) { return :missing }
 
   // Taken as a form, a doubt such as "smooth?" would rule species out.
   if cell.contains("?") { fail Mistake.doubtful_form(cell) }
 
   var forms = List<Text>()
-  for form in alternatives(unicode.nfc(unicode.lower(cell))) { forms.push_unique(form) }
+  for form in alternatives(text) { forms.push_unique(form) }
   if Forms.of(forms) is some(known) { :one_of(known) } else { :missing }
 }

@@ -35,6 +35,11 @@ test "a blank or a question mark is missing data" {
   expect cell_of(each("", " ", "?", " ? ", "/")) == :missing
 }
 
+test "the usual ways to say that data is missing aren't taken as forms" {
+  expect cell_of(each("-", "—", "N/A", "NA", "No data", "unknown")) == :missing
+  expect cell_of("none") == :one_of(["none"])
+}
+
 test "a spreadsheet's export is read" {
   exported = "\u{feff}tree;bark\r\n;\r\nAsh;smooth\r\n"
   expect read(exported) == read("tree,bark\nAsh,smooth")
