@@ -1,9 +1,7 @@
 // Types into the built program, PROGRAM, on a terminal of its own, and checks what it draws.
-//
-// Keep this to starting, a key or two and quitting. Test whole screens with a ui.Session.
 import exec
+import io
 import net
-import settings
 import tasks
 import extra/tui
 
@@ -15,8 +13,8 @@ fn wait_for(terminal: net.Conn, edit screen: tui.Pane, text: Str) {
   }
 }
 
-fn main() {
-  program = settings.program("PROGRAM") else panic("PROGRAM isn't set")
+// Runs the command. Each step has keys to type, and text that should follow.
+fn play(take command: exec.Command, steps: [(Str, Str)]) {
   options = exec.Start {
     input: :terminal,
     output: :terminal,
@@ -25,16 +23,48 @@ fn main() {
     input_permit: exec.any_input(),
   }
 
-  // To pass arguments, write "{program} ARG" in place of `program`.
-  :started(child) = exec.start(program, options) else panic("it didn't start")
+  :started(child) = exec.start(command, options) else panic("it didn't start")
   terminal = Exec.stream(child, :input) else panic("it has no terminal")
   var screen = tui.Pane.new(80, 24, 0)
   wait_for(terminal, edit screen, "Your notes")
-  terminal.add("bark\r".bytes)
-  wait_for(terminal, edit screen, "bark: ")
-  terminal.add("\x11".bytes)
+  for (keys, expected) in steps {
+    terminal.add(keys.bytes)
+    wait_for(terminal, edit screen, expected)
+  }
+
+  terminal.add("\x11".bytes)  // Ctrl-Q
 
   // Read to the end, since it can't end while the terminal's buffer is full.
   while tasks.limit_waits(10s, () => terminal.next()) is not none {}
   if not exec.wait_for_end(child) is :exited(0) { panic("it didn't end cleanly") }
+}
+
+// Returns a table far larger than anyone would edit by hand, in which every species is different.
+fn large_table() -> Text {
+  var text = "species," + List.filled_by(50, feature => "part {feature}").join(",")
+  for species in 0..2000 {
+    cells = List.filled_by(50, feature => "form {(species >> (feature % 11)) & 1}")
+    text.add("\nkind {species},{cells.join(",")}")
+  }
+
+  text
+}
+
+fn main() {
+  program = Env.get("PROGRAM") else panic("PROGRAM isn't set")
+  play("{program} --season winter --seed 3", [
+    ("bark\r", "bark: ridged"),
+    ("leaf edge\r", "can't see the leaf edge in winter"),
+    ("\t", "Field guide"),
+    ("\tnorway maple\r", "Look at the buds"),
+    ("n", "Your notes"),
+  ])
+
+  io.save("large.csv", large_table())
+  play("{program} large.csv", [
+    ("part 49\r", "part 49: form"),
+    ("\t", "(your tree)"),
+    ("\tkind 1999\r", "lookalikes weren't ruled out"),
+    ("\x1b[F", "Best first look"),
+  ])
 }
