@@ -13,3 +13,16 @@
 5. When I name the tree, I'm shown every lookalike that I didn't exclude, with an observation that really would separate it. If there's one that I could have made this season, I'm given that.
 6. Until I name the tree, the screen tells me nothing about it but what I inspected.
 7. A table that can't be understood is refused, with the place of the mistake.
+
+## Other rules
+- The species, the season and each varying form are drawn evenly, and afresh for each tree, so a species can come up twice running.
+- Where the table has no data for the hidden tree's feature, the look says so, and rules nothing out.
+- `-`, `n/a`, `NA`, `unknown` and `no data` also mean missing data. `none` is an ordinary form. A cell that mixes `?` with other text is refused.
+- No two features or species may share a name, ignoring case and punctuation.
+- A tree is named once. Part of a species' name only fills in the rest, and needs a second Enter.
+- A request that's unknown, ambiguous or out of season costs nothing.
+- The quiz doesn't say which species are still possible until the tree is named.
+- Of the observations that would separate a lookalike, the one shown excludes the most lookalikes. A tie goes to the earlier column.
+- The best first look is the one in season that leaves the fewest species on average.
+- The score isn't saved.
+- The exit code is 1 for a table or a terminal that can't be used, 2 for a wrong command line, and 130 after Ctrl-C.
