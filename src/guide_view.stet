@@ -5,7 +5,7 @@ import ./app { App }
 import ./guide { Guide }
 import ./phrases { caution, faint, plain, run, strong }
 import ./request
-import ./round { Round }
+import ./round { Observation, Round }
 
 const scroll_rows = 5
 
@@ -52,16 +52,19 @@ fn feature_page(round: Round, at: Size) {
     }
   }
 
+  // The form that she saw comes first, so that it's in view however long the page is.
   seen = round.observations.first_where(each => each.feature == at)
-  for form, names in by_form {
-    mark = if seen is some(noted) and noted.form == form { " (your tree)" } else { "" }
-    ui.styled_text([run(form, strong), run(mark, caution), run(": {names.join(", ")}")])
+  for form in by_form.keys().sorted_by(each => not is_form_of(seen, each)) {
+    mark = if is_form_of(seen, form) { " (your tree)" } else { "" }
+    ui.styled_text([run(form, strong), run(mark, caution), run(": {by_form[form].join(", ")}")])
   }
 
   if not without_data.is_empty() {
     ui.styled_text([run("no data, so could be any", strong), run(": {without_data.join(", ")}")])
   }
 }
+
+fn is_form_of(seen: Observation?, form: Str) -> Bool { seen is some(noted) and noted.form == form }
 
 fn species_page(trees: Guide, at: Size) {
   width = phrases.widest(trees.features.map(feature => feature.name()))

@@ -104,6 +104,10 @@ test "the guide opens at the last feature inspected, and marks what was seen" {
   expect page.contains("smooth: Ash, Beech") and page.contains("no data, so could be any: Elm")
 }
 
+test "the form that was seen is in view on a long page" {
+  expect screen_after(app_with(elm, :winter), "buds\r\t", (80, 7)).contains("round (your tree)")
+}
+
 test "the guide has a page for each species" {
   expect screen_after(app_with(beech, :winter), "\t{down.repeat(3)}")
     .contains("bark       smooth or ridged")
