@@ -57,6 +57,7 @@ pub fn Observation.rules_out(self, species: Species) -> Bool {
 pub fn Round.new(take trees: Frozen<Guide>, season: Season, hidden: Size, edit rng: Rng) -> Round {
   require hidden < trees.species.size
   claim result.observations.is_empty() and result.season == season and result.hidden == hidden
+  claim identical(result.guide, trees)
 
   var forms = List<Text?>()
   for cell in trees.species[hidden].cells { forms.push(pick_form(cell, edit rng)) }

@@ -70,6 +70,16 @@ test "the separator is the look that excludes the most lookalikes" {
   expect verdict.lookalikes.all(each => each.separator == :this_season(seen(buds, "pointed")))
 }
 
+test "of two separators that are as useful, the earlier column is given" {
+  trees = Frozen.of(guide_csv.read("tree,a,b\n(seasons),winter,winter\nAsh,x,y\nElm,z,z"))
+  var rng = random.new(0)
+  (season, expected) = each(
+    (Season.winter, Separator.this_season(seen(0, "x"))),
+    (Season.summer, Separator.other_season(seen(0, "x"))),
+  )
+  expect Round.new(trees, season, 0, edit rng).name(0).lookalikes[0].separator == expected
+}
+
 test "either oak is accepted in winter, but not in summer" {
   in_winter = round_with(english_oak, :winter, [buds]).name(each(english_oak, sessile_oak))
   expect in_winter.outcome == :identified
@@ -82,6 +92,12 @@ test "a wrong name comes with the observation that had ruled it out" {
   verdict = round_with(beech, :winter, [bark]).name(english_oak)
   expect verdict.outcome == :mistaken and verdict.overlooked == seen(bark, "smooth")
   expect round_with(beech, :winter, [bark]).name(ash).overlooked is none
+}
+
+test "the overlooked observation is the one that rules the name out, whenever it was made" {
+  // An ash can have smooth bark, so only the buds tell against it.
+  (first, second) = each((bark, buds), (buds, bark))
+  expect round_with(beech, :winter, [first, second]).name(ash).overlooked == seen(buds, "pointed")
 }
 
 test "a species that overlaps is accepted only if this tree is in the overlap" {

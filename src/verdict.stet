@@ -51,18 +51,53 @@ spec fn Round.is_sound(self, separator: Separator, species: Int) -> Bool {
   }
 }
 
+spec fn Round.all_lookalikes(self) -> [Int] {
+  range_list(0, @guide.species.size).filter(species => @is_lookalike(species))
+}
+
+// How many of the lookalikes a look at this feature would rule out.
+spec fn Round.strength(self, feature: Int) -> Int {
+  @all_lookalikes().count(species => @differs_in(species, feature))
+}
+
+// Whether the separator is preferred to every other that she could have been given.
+spec fn Round.is_most_useful(self, separator: Separator, species: Int) -> Bool {
+  match separator {
+    :this_season(seen) => every at, feature in @guide.features {
+      if feature.seasons.has(@season) and @differs_in(species, at) {
+        @is_preferred(seen.feature, at)
+      }
+    }
+    :other_season(seen) => every at in 0..@forms.size {
+      if @differs_in(species, at) { @is_preferred(seen.feature, at) }
+    }
+    :nothing => true
+  }
+}
+
+// The stronger feature is preferred, and a tie goes to the earlier column.
+spec fn Round.is_preferred(self, chosen: Int, other: Int) -> Bool {
+  @strength(chosen) > @strength(other)
+    or (@strength(chosen) == @strength(other) and chosen <= other)
+}
+
 pub fn Round.name(self, named: Size) -> Verdict {
   require named < @guide.species.size
   claim result.hidden == @hidden and result.named == named
   claim (result.outcome is :mistaken) == @can_tell_from(named)
   claim (result.overlooked is not none) == @is_excluded(named)
 
+  // What she's told that she overlooked is in her notes, and does rule out the species she named.
+  claim if result.overlooked is some(seen) { @observations.has(seen) and @separates(seen, named) }
+
   // The lookalikes are all the species that she failed to exclude, and no others.
   claim every species in 0..@guide.species.size {
     @is_lookalike(species) == result.lookalikes.any(each => each.species == species)
   }
 
+  claim result.lookalikes.all_distinct(each => each.species)
   claim every each in result.lookalikes { @is_sound(each.separator, each.species) }
+  claim every each in result.lookalikes { @is_most_useful(each.separator, each.species) }
   claim (result.outcome is :identified)
     == (not @can_tell_from(named)
       and not result.lookalikes.any(each => @can_tell_from(each.species)))
@@ -89,6 +124,8 @@ pub fn Round.name(self, named: Size) -> Verdict {
 fn Round.lookalikes(self) -> List<Size> {
   claim every species in result { species < @guide.species.size }
   claim every species in 0..@guide.species.size { result.has(species) == @is_lookalike(species) }
+  claim result.map(species => Int(species)) == @all_lookalikes()
+  claim result.all_distinct(species => species)
 
   var found = List<Size>()
   for species in 0..@guide.species.size {
@@ -104,6 +141,10 @@ fn Round.observation_of(self, feature: Size) -> Observation {
 
 // Returns how many of these species a look at each feature would rule out.
 fn Round.strengths(self, species: [Size]) -> List<Int> {
+  proved require species.map(each => Int(each)) == @all_lookalikes()
+  claim result.size == @forms.size
+  claim every feature, strength in result { strength == @strength(feature) }
+
   List.filled_by(@forms.size, feature => {
     seen = @observation_of(feature)
     species.count(each => seen.rules_out(@guide.species[each]))
@@ -113,11 +154,21 @@ fn Round.strengths(self, species: [Size]) -> List<Int> {
 // Where several features would do, this picks the strongest, since that's the one to learn.
 fn Round.separator(self, species: Size, strengths: [Int]) -> Separator {
   require species < @guide.species.size
+  proved require strengths.size == @forms.size
+  proved require every feature, strength in strengths { strength == @strength(feature) }
   claim @is_sound(result, species)
+  claim @is_most_useful(result, species)
   claim (result is :this_season(_)) == @can_tell_from(species)
 
   var now: Size? = none, later: Size? = none
   for at, feature in @guide.features {
+    invariant every other in 0..at {
+      if @differs_in(species, other) {
+        best = if @guide.features[other].seasons.has(@season) { now } else { later }
+        best is some(held) and held < at and @is_preferred(held, other)
+      }
+    }
+
     if not @observation_of(at).rules_out(@guide.species[species]) { continue }
     if feature.is_visible_in(@season) {
       now = stronger(now, at, strengths)
