@@ -24,9 +24,27 @@ pub type App {
   fixed_season: Season?,
   rng: Rng,
 }
+  claim if @fixed_season is some(season) { @round.season == season }
+
+  // A verdict is the one that the rules give on this tree, and it's the latest to be scored.
+  claim if @verdict is some(verdict) {
+    verdict.named < @round.guide.species.size
+      and verdict == @round.name(verdict.named)
+      and @outcomes.last() == verdict.outcome
+  }
+
+  // What a reply says that she saw is in her notes.
+  claim if @reply is :looked(feature, :seen(seen)) {
+    seen.feature == feature and @round.observations.has(seen)
+  }
 
 // Without a `fixed_season`, each tree gets a season at random.
 pub fn App.new(take trees: Frozen<Guide>, fixed_season: Season?, seed: Int) -> App {
+  claim identical(result.round.guide, trees) and result.fixed_season == fixed_season
+  claim result.round.observations.is_empty()
+    and result.verdict is none
+    and result.outcomes.is_empty()
+
   var rng = random.new(seed)
   App { round: deal(trees, fixed_season, edit rng), fixed_season, rng }
 }
@@ -42,6 +60,29 @@ fn deal(take trees: Frozen<Guide>, fixed_season: Season?, edit rng: Rng) -> Roun
 pub fn App.submit(edit self) {
   // A tree is named once. Its verdict can't be improved after the answer has been shown.
   claim if old @verdict is not none { identical(self, old self) }
+
+  // Only a species' whole name ends the round, and it's that species that's judged.
+  spec meaning = request.understand(old @round.guide, old @typed)
+  spec is_heard = old @verdict is none and not (old @typed).is_blank()
+  claim if is_heard {
+    @verdict == if meaning is :exact(:species(at)) { (old @round).name(at) } else { none }
+  }
+
+  // The score gains that verdict, and changes in no other way.
+  claim @outcomes
+    == if is_heard and @verdict is some(verdict) {
+      old @outcomes + [verdict.outcome]
+    } else {
+      old @outcomes
+    }
+
+  // She's shown the feature that she asked for, and any other line leaves the round as it was.
+  claim if is_heard and meaning is :exact(:feature(at)) | :partial(:feature(at)) {
+    identical(@round, inspected(old @round, at).0)
+      and @reply == :looked(at, inspected(old @round, at).1)
+  } else {
+    identical(@round, old @round)
+  }
 
   if @verdict is not none or @typed.is_blank() { return }
 
@@ -59,7 +100,16 @@ pub fn App.submit(edit self) {
   }
 }
 
+// Returns the round after a look at this feature, and what the look showed. It's for claims, which
+// can't edit.
+fn inspected(take round: Round, feature: Size) -> (Round, Look) {
+  look = round.inspect(feature)
+  (round, look)
+}
+
 fn App.inspect(edit self, feature: Size) {
+  proved require @verdict is none
+
   @reply = :looked(feature, @round.inspect(feature))
 
   // The guide next opens at this feature. The features are its first pages.
@@ -67,15 +117,25 @@ fn App.inspect(edit self, feature: Size) {
 }
 
 fn App.name_tree(edit self, species: Size) {
+  proved require @verdict is none
+
   verdict = @round.name(species)
   @outcomes.push(verdict.outcome)
   @verdict = verdict
 }
 
 pub fn App.next_tree(edit self) {
+  claim @round.observations.is_empty() and @verdict is none and @reply is :welcome
+  claim identical(@round.guide, old @round.guide) and @outcomes == old @outcomes
+
   @round = deal(@round.guide, @fixed_season, edit @rng)
   @reply = :welcome
   @verdict = none
 }
 
 pub fn App.tally(self, outcome: Outcome) -> Int { @outcomes.count(each => each == outcome) }
+
+// Every tree that was named is in just one of the three counts.
+pub proof fn tallies_add_up(app: App) {
+  claim app.tally(:identified) + app.tally(:guessed) + app.tally(:mistaken) == app.outcomes.size
+}

@@ -1,5 +1,6 @@
 // A Session runs the view with no terminal.
 import ./guide_csv
+import ./round { Outcome }
 import ./wording
 import ./samples { app_with, beech, elm, english_oak }
 
@@ -45,6 +46,24 @@ test "Escape clears the line" {
 test "naming the tree scores it, and n brings another" {
   screen = screen_after(app_with(beech, :winter), "buds\rbeech\rn")
   expect screen.contains("1 identified, 0 guessed, 0 wrong") and screen.contains("buds       ?")
+}
+
+test "each outcome is counted under its own name" {
+  // Either tree is identified by its bark, guessed without it, and can't be the other.
+  var app = App.new(Frozen.of(guide_csv.read("tree,bark\nAsh,grey\nElm,brown")), none, 0)
+  var session = ui.Session.new((80, 24))
+  for outcome in [Outcome.guessed, :mistaken, :identified, :mistaken, :guessed, :mistaken] {
+    (own, other) = if app.round.name(0).hidden == 0 { ("ash", "elm") } else { ("elm", "ash") }
+    session.send_keys(match outcome {
+      :identified => "bark\r{own}\rn"
+      :guessed => "{own}\rn"
+      :mistaken => "{other}\rn"
+    })
+
+    _ = render(edit session, edit app)
+  }
+
+  expect render(edit session, edit app).contains("1 identified, 2 guessed, 3 wrong")
 }
 
 test "the screen gives away nothing but what was inspected" {
