@@ -100,6 +100,36 @@ pub fn App.submit(edit self) {
   }
 }
 
+// Whether the two are the same in all that other modules can read. Their trees may differ.
+spec fn App.looks_like(self, other: App) -> Bool {
+  identical(@round.guide, other.round.guide)
+    and @round.season == other.round.season
+    and @round.observations == other.round.observations
+    and @reply == other.reply
+    and @verdict == other.verdict
+    and @outcomes == other.outcomes
+    and @typed == other.typed
+    and @is_guide_open == other.is_guide_open
+    and @guide_page == other.guide_page
+}
+
+// A proof, which nothing calls. The same line is entered for two trees that have looked alike so
+// far. Either it names both, or it adds different notes, or the two quizzes still look alike.
+pub fn keeps_secret(edit one: App, edit other: App) -> ProofOnly<Bool> fails nothing {
+  claim result
+
+  spec were_alike = one.looks_like(other) and one.verdict is none
+  one.submit()
+  other.submit()
+  proof_only(
+    if were_alike {
+      (one.verdict is not none and other.verdict is not none)
+        or one.round.observations != other.round.observations
+        or one.looks_like(other)
+    }
+  )
+}
+
 // Returns the round after a look at this feature, and what the look showed. It's for claims, which
 // can't edit.
 fn inspected(take round: Round, feature: Size) -> (Round, Look) {

@@ -10,7 +10,12 @@ import extra/term_ui as ui
 import ./app { App }
 import ./guide { Guide, Season }
 import ./guide_csv
+import ./round { Round }
 import ./view
+
+// These two calls tell of the hidden tree, so they're made only for a line that's submitted.
+claim never uses Round.name except [App.submit]
+claim never uses Round.inspect except [App.submit]
 
 // Hides a tree for you to identify. TABLE is a CSV file of species to use in place of the built-in
 // ones.

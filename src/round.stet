@@ -1,5 +1,5 @@
-// One hidden tree, and what the learner has seen of it. The tree is private to this module, so the
-// screen can't give it away.
+// One hidden tree, and what the learner has seen of it. The tree is private to this module, and
+// only `inspect` and `name` tell of it. Claims in main.stet keep the screens from calling those.
 part verdict
 
 import random { Rng }

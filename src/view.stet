@@ -8,6 +8,10 @@ import ./verdict_view
 
 // This runs again after every key, so change the state only inside a handler.
 pub fn show(edit app: App) {
+  // A line is submitted only when she presses Enter, so a screen can't try one out on a copy.
+  claim before App.submit(_) { last ui.text_input returned true }
+  claim App.submit.calls.size <= 1
+
   title_bar(app)
   if app.is_guide_open {
     guide_view.show(edit app)
