@@ -72,6 +72,11 @@ test "the screen gives away nothing but what was inspected" {
     == screen_after(app_with(elm, :winter), keys)
 }
 
+test "the notes and the replies don't say which species are still possible" {
+  screen = screen_after(app_with(each(0..5), each(:summer, :winter)), "bark\rbuds\rmargin\r")
+  expect not ["Ash", "oak", "Beech", "Elm", " left"].any(text => screen.contains(text))
+}
+
 // Returns the screen's words without its borders, so that a test needn't know where lines wrap.
 fn words_after(take app: App, keys: Str) -> Text {
   wording.tidy(screen_after(app, keys).replace("│", " "))
