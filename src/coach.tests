@@ -10,6 +10,15 @@ test "the best first look depends on the season" {
   expect best_first_look(small_guide(), :spring) == FirstLook { feature: bark, average_left: 3.9 }
 }
 
+test "of two first looks that are as good, the earlier column is given" {
+  // The columns have the same cells in opposite orders, and a sum of floats tells those apart.
+  (first, last) = each(("x", "x/y/z"), ("x/y/z", "x"))
+  trees = guide_csv.read(
+    "tree,a,b\nAsh,{first},{last}\nElm,x/y/z,x/y/z\nOak,x/y/z,x/y/z\nYew,{last},{first}"
+  )
+  expect best_first_look(trees, :winter) == FirstLook { feature: 0, average_left: 3.5 }
+}
+
 test "there's no first look if nothing is in season" {
   expect best_first_look(guide_csv.read("tree,buds\n(seasons),winter\nAsh,black"), :summer) is none
 }
@@ -19,4 +28,34 @@ test "each look is credited with the species that it left" {
   var round = Round.new(small_guide(), :winter, beech, edit rng)
   for feature in [bark, buds] { _ = round.inspect(feature) }
   expect species_left(round) == [3, 1]
+}
+
+// Each bit is one of three forms. With none set, the data is missing.
+type FormBits = Int where 0 <= it < 8
+type Rows = List<[FormBits; 3]> where 1 <= it.size <= 8
+
+fn forms_in(bits: FormBits) -> List<Int> { [1, 2, 4].filter(form => (bits & form) != 0) }
+
+// Tries each tree in turn. It counts in sixths, which one, two or three forms share evenly.
+fn sixths_left(rows: Rows, column: Size) -> Int {
+  rows.sum(tree => {
+    forms = forms_in(tree[column])
+    if forms.is_empty() { return 6 * rows.size }
+    forms.sum(form => {
+      6 / forms.size * rows.count(other => other[column] == 0 or (other[column] & form) != 0)
+    })
+  })
+}
+
+test "the best first look is the one that trying every tree finds" (rows: Rows) {
+  var text = "tree,a,b,c"
+  for at, row in rows {
+    cells = row.map(bits => forms_in(bits).map(form => "form {form}").join("/"))
+    text.add("\nkind {at},{cells.join(",")}")
+  }
+
+  totals = List.filled_by(3, column => sixths_left(rows, column))
+  best = totals.find_min_by(total => total) else panic("there are three")
+  expect best_first_look(guide_csv.read(text), :winter)
+    == FirstLook { feature: best, average_left: F64(totals[best]) / F64(6 * rows.size) }
 }
