@@ -4,6 +4,7 @@
 - **Is "indistinguishable" about two species, or about the tree in front of her?** We chose the tree. Where two species overlap in a feature that varies, the other name is accepted if this tree shows a form that both can have, and refused if it shows one that the other can't.
 - **Is a right name on too little evidence accepted?** We accept it, but call it a guess, and score it apart from an identification.
 - **Can a season hide a feature on some species only?** Not here. A feature's seasons hold for the whole table, so an evergreen's leaves would be hidden in winter like any others. The built-in trees all drop their leaves.
+- **Does a comma separate forms?** We say no, since `long, pointed` is one form. So `smooth, scaly or ridged` is two forms and not three, and smooth bark would rule that species out. The field guide's page shows how it was read.
 
 ## Rules that must always hold
 1. A species is ruled out only by something that I saw and that it can't have. Missing data never rules it out.
@@ -17,7 +18,8 @@
 ## Other rules
 - The species, the season and each varying form are drawn evenly, and afresh for each tree, so a species can come up twice running.
 - Where the table has no data for the hidden tree's feature, the look says so, and rules nothing out.
-- `-`, `n/a`, `NA`, `unknown` and `no data` also mean missing data. `none` is an ordinary form. A cell that mixes `?` with other text is refused.
+- A dash, `--`, `n/a`, `#N/A`, `n.a.`, `NA`, `unknown` and `no data` also mean missing data. `none` is an ordinary form. A cell is refused if it lists one of those beside a form, as in `smooth / unknown`, or mixes `?` with other text.
+- `and/or` separates forms as `or` does.
 - No two features or species may share a name, ignoring case and punctuation.
 - A tree is named once. Part of a species' name only fills in the rest, and needs a second Enter.
 - A request that's unknown, ambiguous or out of season costs nothing.

@@ -7,7 +7,9 @@ import ./wording
 pub const built_in: Str = embed "trees.csv"
 
 // Taken as a form, any of these would let missing data rule a species out.
-const words_for_missing = ["?", "-", "–", "—", "n/a", "na", "no data", "unknown"]
+const words_for_missing = [
+  "?", "-", "--", "–", "—", "n/a", "#n/a", "n.a.", "na", "no data", "unknown",
+]
 
 pub type Mistake =
   | not_csv(Text)
@@ -35,7 +37,8 @@ pub fn BadTable.message(self) -> Text {
     :unknown_row(label) => "\"{label}\" isn't (seasons) or (tip)"
     :repeated_row(label) => "there's already a {label} row"
     :unknown_season(word) => "\"{word}\" isn't spring, summer, autumn, winter or all"
-    :doubtful_form(cell) => "\"{cell}\" mixes ? with data. For missing data, write ? alone"
+    :doubtful_form(cell) =>
+      "\"{cell}\" mixes forms with missing data. For missing data, write ? alone"
   }
 
   "line {@line}: {reason}"
@@ -111,7 +114,9 @@ fn Draft.take_names(edit self, cell: Str, column: Size) -> Names {
 
 // Splits "smooth / scaly" or "smooth or scaly" into its parts.
 fn alternatives(cell: Str) -> List<Text> {
-  cell.replace(" or ", "/")
+  cell
+    .replace(" and/or ", "/")
+    .replace(" or ", "/")
     .split('/')
     .map(part => wording.tidy(part))
     .filter(part => not part.is_empty())
@@ -127,13 +132,50 @@ fn read_seasons(cell: Str) -> List<Season> {
 }
 
 fn read_cell(cell: Str) -> Cell {
-  text = unicode.nfc(unicode.lower(cell))
-  if words_for_missing.any(each => each == text) { return :missing }
+  spec written = alternatives(folded(cell))
+  claim if words_for_missing.has(folded(cell)) { succeeds and result is :missing }
+  claim if succeeds { is_data(result) }
 
-  // Taken as a form, a doubt such as "smooth?" would rule species out.
-  if cell.contains("?") { fail Mistake.doubtful_form(cell) }
+  // No form is lost, which would rule out a species that can have it, and none is made up.
+  claim if succeeds and result is :one_of(forms) {
+    written.all(form => forms.has(form)) and forms.all(form => written.has(form))
+  }
+
+  text = folded(cell)
+  if means_missing(text) { return :missing }
+  parts = alternatives(text)
+  if means_missing(parts.join("/")) { return :missing }
+
+  // A species that's "smooth?" or "smooth / unknown" may have any form, or just that one.
+  if parts.any(part => part.contains("?") or means_missing(part)) or has_split_word(parts) {
+    fail Mistake.doubtful_form(cell)
+  }
 
   var forms = List<Text>()
-  for form in alternatives(text) { forms.push_unique(form) }
+  for form in parts { forms.push_unique(form) }
   if Forms.of(forms) is some(known) { :one_of(known) } else { :missing }
+}
+
+// The harm: missing data or a doubt that's taken as a form, and so rules species out.
+spec fn is_data(cell: Cell) -> Bool {
+  match cell {
+    :missing => true
+    :one_of(forms) => every form in forms {
+      not form.is_empty() and not form.contains("?") and not words_for_missing.has(form)
+    }
+  }
+}
+
+// Returns the cell as forms are compared, with one case and one way to write an accent.
+fn folded(cell: Str) -> Text { unicode.nfc(unicode.lower(cell)) }
+
+fn means_missing(text: Str) -> Bool { words_for_missing.any(each => each == text) }
+
+// Whether two neighbours are the halves of a word such as "n/a".
+fn has_split_word(parts: [Text]) -> Bool {
+  for at in 1..parts.size {
+    if means_missing("{parts[at - 1]}/{parts[at]}") { return true }
+  }
+
+  false
 }

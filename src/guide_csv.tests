@@ -40,6 +40,35 @@ test "the usual ways to say that data is missing aren't taken as forms" {
   expect cell_of("none") == :one_of(["none"])
 }
 
+const ways_to_say_missing: [Str] = [
+  "?", "-", "--", "–", "—", "N/A", "n / a", "#N/A", "n.a.", "NA", "No data", "Unknown",
+]
+
+test "missing data is still missing beside a stray slash" {
+  word = each(ways_to_say_missing)
+  expect cell_of(each("{word}", "{word}/", "/ {word}")) == :missing
+}
+
+test "a cell that mixes forms with missing data is refused" {
+  word = each(ways_to_say_missing)
+  cell = each("smooth / {word}", "{word} or smooth", "smooth/{word}/scaly")
+  expect refusal("tree,bark\nAsh,{cell}")
+    == "line 2: \"{cell}\" mixes forms with missing data. For missing data, write ? alone"
+}
+
+test "a form may contain a word for missing data" {
+  expect cell_of("green/a few long points/blue-grey/narrow")
+    == :one_of(["green", "a few long points", "blue-grey", "narrow"])
+}
+
+test "and/or separates forms" {
+  expect cell_of("smooth and/or scaly") == :one_of(["smooth", "scaly"])
+}
+
+test "an accent is the same however it's encoded" {
+  expect cell_of("Cafe\u{301} au lait") == cell_of("caf\u{e9} au lait")
+}
+
 test "a spreadsheet's export is read" {
   exported = "\u{feff}tree;bark\r\n;\r\nAsh;smooth\r\n"
   expect read(exported) == read("tree,bark\nAsh,smooth")
