@@ -20,6 +20,7 @@
 - Where the table has no data for the hidden tree's feature, the look says so, and rules nothing out.
 - A dash, `--`, `n/a`, `#N/A`, `n.a.`, `NA`, `unknown` and `no data` also mean missing data. `none` is an ordinary form. A cell is refused if it lists one of those beside a form, as in `smooth / unknown`, or mixes `?` with other text.
 - `and/or` separates forms as `or` does.
+- Seasons are listed one by one, between spaces, commas, `;`, `/`, `&` or `+`. Any other mark is refused, so a range such as `spring-autumn` is.
 - No two features or species may share a name, ignoring case and punctuation.
 - A tree is named once. Part of a species' name only fills in the rest, and needs a second Enter.
 - A request that's unknown, ambiguous or out of season costs nothing.

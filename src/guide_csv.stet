@@ -122,8 +122,16 @@ fn alternatives(cell: Str) -> List<Text> {
     .filter(part => not part.is_empty())
 }
 
+// Other marks aren't skipped, since "spring-autumn" may include the summer, and "winter?" is a
+// doubt.
+const between_seasons = ascii_set(" ,;/&+")
+
 fn read_seasons(cell: Str) -> List<Season> {
-  words = wording.key_words(cell)
+  // The harm: a feature that can never be seen.
+  claim if succeeds { not result.is_empty() }
+
+  text = folded(cell)
+  words = text.split_in(between_seasons).filter(word => not word.is_empty())
   if cell.is_empty() or words == ["all"] { return copy Season.all }
   if words.is_empty() { fail Mistake.unknown_season(cell) }
 

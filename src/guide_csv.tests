@@ -25,6 +25,23 @@ test "a feature can be seen all year unless the table says otherwise" {
   expect read("tree,bark\n{each("", "(seasons),\n")}Ash,smooth").features[0].seasons.size == 4
 }
 
+test "a list of seasons is read in any order, however it's punctuated" {
+  cell = each("autumn winter", "Winter/Autumn", "autumn & winter", "winter + autumn; winter")
+  expect read("tree,buds\n(seasons),{cell}\nAsh,black").features[0].seasons == [:autumn, :winter]
+}
+
+test "a range of seasons or a doubtful one is refused, and not read as a list" {
+  (cell, word) = each(
+    ("spring-autumn", "spring-autumn"),
+    ("spring – autumn", "–"),
+    ("spring to autumn", "to"),
+    ("autumn winter?", "winter?"),
+    ("-winter", "-winter"),
+  )
+  expect refusal("tree,buds\n(seasons),{cell}\nAsh,black")
+    == "line 2: \"{word}\" isn't spring, summer, autumn, winter or all"
+}
+
 test "case, spacing and repeats don't make a new form" {
   cell =
     each("pale grey/scaly", " Pale  Grey / SCALY ", "pale grey or scaly", "pale grey/scaly/Scaly/")
