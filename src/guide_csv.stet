@@ -12,6 +12,7 @@ const words_for_missing = [
 ]
 
 pub type Mistake =
+  | not_utf8
   | not_csv(Text)
   | no_features
   | no_species
@@ -27,6 +28,7 @@ pub data BadTable { line: Size, mistake: Mistake }
 
 pub fn BadTable.message(self) -> Text {
   reason = match @mistake {
+    :not_utf8 => "this isn't UTF-8 text. In a spreadsheet, save the table as CSV UTF-8"
     :not_csv(why) => "this isn't CSV: {why}"
     :no_features => "the first row needs a heading for the species, and then one for each feature"
     :no_species => "the table has no species"
@@ -50,6 +52,17 @@ type Draft {
   species: List<Species> = [],
   taken: Set<List<Text>> = Set(),
   labels: Set<Text> = Set(),
+}
+
+// Reads a table from the bytes of a file.
+pub fn decode(contents: [u8]) -> Guide {
+  text = contents.utf8() else {
+    sound_lines = contents.split('\n').list().find_where(line => line.utf8() is none)
+      else panic("no character has a line break inside it")
+    fail BadTable { line: sound_lines + 1, mistake: :not_utf8 }
+  }
+
+  read(text)
 }
 
 pub fn read(text: Str) -> Guide {

@@ -127,6 +127,14 @@ test "any text is read or refused, without a panic" (pieces: List<u8>, noise: Te
   _ = refusal(noise)
 }
 
+test "any bytes are read or refused, without a panic" (contents: List<u8>) {
+  _ = decode(contents) catch e {
+    expect (e.mistake is :not_utf8) == (contents.utf8() is none)
+    expect 1 <= e.line <= contents.count(byte => byte == '\n') + 1
+    return
+  }
+}
+
 test "the built-in table is read" {
   trees = read(built_in)
   expect trees.species.size == 16 and trees.features.size == 10

@@ -47,8 +47,8 @@ fn run_on_screen(edit app: App) -> ui.Ending {
 }
 
 fn load_guide(file: cli.File?) -> Guide {
-  text = if file is some(own) { io.read_text(own.path()) } else { guide_csv.built_in }
-  guide_csv.read(text)
+  own = file else return guide_csv.read(guide_csv.built_in)
+  guide_csv.decode(io.read(own.path()))
 }
 
 fn main() -> u8 {

@@ -38,8 +38,8 @@ test "it says so if there's no terminal" {
   expect main() == 1 and Log.lines.any(line => line.contains("can't use the terminal"))
 }
 
-fn use_table(text: Str) {
-  Fs.files["mine.csv"] = copy text.bytes
+fn use_table(contents: [u8]) {
+  Fs.files["mine.csv"] = copy contents
   Env.arguments = ["mine.csv", "--season", "winter"]
 }
 
@@ -58,6 +58,16 @@ test "a table with a mistake is refused before the screen is taken" {
   expect main() == 1 and Stdout.out.is_empty()
   expect Log.lines
     == ["ask-tree: in the table, line 2: this row has 3 cells, but the first row has 2"]
+}
+
+test "a table in another encoding is refused at the first line that shows it" {
+  windows_e_grave: [u8] = [0xe8]
+  use_table(concat(["tree,bark\r\nAsh,grey\r\n\r\nP", windows_e_grave, "re David,striped\r\n"]))
+  expect main() == 1 and Stdout.out.is_empty()
+  expect Log.lines == [
+    "ask-tree: in the table, line 4: this isn't UTF-8 text. "
+      + "In a spreadsheet, save the table as CSV UTF-8",
+  ]
 }
 
 test "a table that isn't there is reported" {
