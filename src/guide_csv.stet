@@ -53,9 +53,21 @@ type Draft {
   taken: Set<List<Text>> = Set(),
   labels: Set<Text> = Set(),
 }
+  claim every each in @species { each.cells.size == @features.size }
+  claim @species.is_empty() or not @features.is_empty()
+  claim is_sound(@features, @species)
+
+// Every feature can be seen at some time, and no missing data has been taken as a form.
+spec fn is_sound(features: [Feature], species: [Species]) -> Bool {
+  (every feature in features { not feature.seasons.is_empty() }) and every each in species {
+    every cell in each.cells { is_data(cell) }
+  }
+}
 
 // Reads a table from the bytes of a file.
 pub fn decode(contents: [u8]) -> Guide {
+  claim if succeeds { contents.utf8() is some(text) and result == read(text) }
+
   text = contents.utf8() else {
     sound_lines = contents.split('\n').list().find_where(line => line.utf8() is none)
       else panic("no character has a line break inside it")
@@ -66,8 +78,20 @@ pub fn decode(contents: [u8]) -> Guide {
 }
 
 pub fn read(text: Str) -> Guide {
+  claim if succeeds { is_sound(result.features, result.species) }
+
+  // A table is accepted only if it was read to its end, and each row was added without a mistake.
+  claim if succeeds {
+    next_row never failed
+      and last next_row returned false
+      and Draft.add_row never failed
+      and Draft.add_row.calls.size == next_row.calls.size - 1
+  }
+
   var reader = csv.reader(text, csv.guess_separator(text)), draft = Draft {}
   while next_row(edit reader) {
+    invariant Draft.add_row.calls.size == next_row.calls.size
+
     draft.add_row(reader.row.map(cell => wording.tidy(cell))) catch mistake {
       fail BadTable { line: reader.line, mistake }
     }
@@ -78,12 +102,30 @@ pub fn read(text: Str) -> Guide {
 }
 
 fn next_row(edit reader: csv.Reader) -> Bool {
+  claim if succeeds {
+    csv.Reader.next.calls.size == 1 and last csv.Reader.next returned has_row and result == has_row
+  }
+
   reader.next() catch e {
     fail BadTable { line: e.line, mistake: :not_csv("{e.kind.message()}") }
   }
 }
 
 fn Draft.add_row(edit self, row: [Text]) {
+  spec is_in_body = not (old @features).is_empty() and not row.all(cell => cell.is_empty())
+  claim if is_in_body and row.size != (old @features).size + 1 { fails :wrong_width(_, _) }
+
+  // A species' row adds that species, with each cell under its own feature. No other row adds one.
+  claim if succeeds and is_in_body and not row[0].starts_with("(") {
+    @features == old @features
+      and @species.last() is some(added)
+      and @species == old @species + [added]
+      and added.names == alternatives(row[0])
+      and every at, cell in added.cells { cell == read_cell(row[at + 1]) }
+  } else {
+    @species == old @species
+  }
+
   // A spreadsheet saves an empty row as a line of commas.
   if row.all(cell => cell.is_empty()) { return }
   if @features.is_empty() { return @add_features(row[1..]) }
@@ -97,6 +139,8 @@ fn Draft.add_row(edit self, row: [Text]) {
 }
 
 fn Draft.add_features(edit self, headings: [Text]) {
+  proved require @species.is_empty()
+
   if headings.is_empty() { fail Mistake.no_features }
   for at, heading in headings {
     names = @take_names(heading, column: at + 2)
