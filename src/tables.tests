@@ -1,0 +1,216 @@
+// Writes generated tables as people might, and checks the rules from that text onward. What's
+// expected comes from the plan that a table was written from, and not from the guide that was read.
+import csv
+import random { Rng }
+import ./app { App }
+import ./guide { Season }
+import ./guide_csv { BadTable, Mistake }
+import ./round { Outcome }
+
+const feature_names: [Str] = ["bark", "leaf edge", "buds"]
+const species_names: [Str] = ["Ash", "Beech", "Elm", "Père David's maple", "Yew"]
+const form_names: [Str] = ["pale grey", "café", "none"]
+
+// Each bit is a form or a season. With none set, the data is missing, or it's seen all year.
+type FormBits = Int where 0 <= it < 8
+type SeasonBits = Int where 0 <= it < 16
+type Rows = List<[FormBits; 3]> where 1 <= it.size <= 5
+
+// `spelling` is the seed for how the table is written.
+data Plan { seasons: [SeasonBits; 3], rows: Rows, spelling: u16 }
+
+fn has_bit(bits: Int, at: Int) -> Bool { ((bits >> at) & 1) == 1 }
+
+fn Plan.forms(self, species: Int, feature: Int) -> List<Text> {
+  [0, 1, 2].filter(at => has_bit(@rows[species][feature], at)).map(at => "{form_names[at]}")
+}
+
+fn Plan.is_in_season(self, feature: Int, season: Season) -> Bool {
+  @seasons[feature] == 0 or has_bit(@seasons[feature], Int(season))
+}
+
+fn Plan.cannot_have(self, species: Int, feature: Int, form: Text?) -> Bool {
+  forms = @forms(species, feature)
+  form is some(shown) and not forms.is_empty() and not forms.has(shown)
+}
+
+fn one_of(choices: [Str], edit rng: Rng) -> Text { choices[rng.below(choices.size)] }
+
+fn write_cell(take forms: List<Text>, edit rng: Rng) -> Text {
+  if forms.is_empty() {
+    return one_of(["", " ", "?", "-", "N/A", "Unknown", " no  data"], edit rng)
+  }
+
+  rng.shuffle(edit forms)
+  text = forms.join(one_of(["/", " / ", " or ", " OR "], edit rng))
+  respaced = text.replace(" ", one_of(["  ", "\n", "\u{a0}"], edit rng))
+  one_of([text, text.upper_ascii(), text.replace("é", "e\u{301}"), " {respaced} "], edit rng)
+}
+
+fn write_seasons(bits: SeasonBits, edit rng: Rng) -> Text {
+  if bits == 0 { return one_of(["", "all", "ALL"], edit rng) }
+
+  var names = Season.all.filter(season => has_bit(bits, Int(season))).map(each => "{each.name}")
+  rng.shuffle(edit names)
+  names.join(one_of([" ", ", ", "/"], edit rng))
+}
+
+// Returns the headings, and then the species with the seasons somewhere among them.
+fn Plan.cells(self) -> List<List<Text>> {
+  var rng = random.new(@spelling), rows = List<List<Text>>()
+  rows.push(["species", "bark / trunk", "leaf edge", "buds"])
+  for species in 0..@rows.size {
+    var row: List<Text> = [species_names[species]]
+    for feature in 0..3 { row.push(write_cell(@forms(species, feature), edit rng)) }
+    rows.push(row)
+  }
+
+  var seasons: List<Text> = ["(Seasons)"]
+  for bits in @seasons { seasons.push(write_seasons(bits, edit rng)) }
+  rows.insert(1 + rng.below(rows.size), seasons)
+  rows
+}
+
+// Returns the rows as CSV, with some empty ones between them, and the line on which each starts.
+fn write_csv(rows: [List<Text>], spelling: u16) -> (Text, List<Int>) {
+  var rng = random.new(spelling), lines = List<Int>()
+  separator = one_of([",", ";", "\t"], edit rng)
+  ending = one_of(["\n", "\r\n"], edit rng)
+  var text = one_of(["", "\u{feff}"], edit rng)
+  for row in rows {
+    text.add(one_of(["", "", ending, separator.repeat(3) + ending], edit rng))
+    lines.push(text.count("\n") + 1)
+    quoted =
+      row.map(cell => if cell.contains(",") or cell.contains("\n") { "\"{cell}\"" } else { cell })
+    text.add(quoted.join(separator) + ending)
+  }
+
+  (text, lines)
+}
+
+fn Plan.quiz(self, season: Season, seed: u8) -> App {
+  (text, _) = write_csv(@cells(), @spelling)
+  App.new(Frozen.of(guide_csv.read(text)), season, seed)
+}
+
+fn App.enter(edit self, line: Str) {
+  @typed = line
+  @submit()
+}
+
+// Returns what the tree shows, or none if the feature is out of season or has no data.
+fn peek(take app: App, feature: Int) -> Text? {
+  app.enter(feature_names[feature])
+  if app.reply is :looked(_, :seen(seen)) { seen.form } else { none }
+}
+
+type Column = Int where 0 <= it < 3
+type Looks = List<Column> where it.size <= 4
+
+test "a round follows the table as it was written" (
+  plan: Plan,
+  season: Season,
+  seed: u8,
+  looks: Looks,
+) {
+  var app = plan.quiz(season, seed)
+  hidden = app.round.name(0).hidden
+  shown = List.filled_by(3, feature => peek(app, feature))
+  for feature, form in shown {
+    forms = plan.forms(hidden, feature)
+    expect (form is not none) == (plan.is_in_season(feature, season) and not forms.is_empty())
+    expect not plan.cannot_have(hidden, feature, form)
+  }
+
+  for feature in looks {
+    app.enter(feature_names[feature])
+    expect (app.reply is :looked(_, :seen(_))) == plan.is_in_season(feature, season)
+  }
+
+  everyone = List.filled_by(plan.rows.size, species => species)
+  possible = everyone.filter(each => not looks.any(at => plan.cannot_have(each, at, shown[at])))
+  accepted = everyone.filter(each => not [0, 1, 2].any(at => plan.cannot_have(each, at, shown[at])))
+  for named in everyone {
+    var answered = copy app
+    answered.enter(species_names[named])
+    verdict = answered.verdict else panic("the name wasn't understood")
+    expect verdict.lookalikes.map(each => Int(each.species))
+      == possible.filter(each => each != hidden)
+    expect (verdict.overlooked is none) == possible.has(named)
+    expect verdict.outcome
+      == if not accepted.has(named) {
+        Outcome.mistaken
+      } else if possible == accepted {
+        :identified
+      } else {
+        :guessed
+      }
+  }
+}
+
+type Slip =
+  | short_row
+  | long_row
+  | no_name
+  | name_taken
+  | unknown_row
+  | doubt
+  | mixed_cell
+  | stray_quote
+
+// Makes the slip in a species' row, and returns what it should be called.
+fn make_slip(edit row: List<Text>, slip: Slip, feature: Column) -> Mistake {
+  match slip {
+    :short_row => {
+      row.truncate(feature + 1)
+      :wrong_width(feature + 1, 4)
+    }
+    :long_row => {
+      row.push("more")
+      :wrong_width(5, 4)
+    }
+    :no_name => {
+      row = ["", "a", "b", "c"]
+      :no_name(1)
+    }
+    :name_taken => {
+      row[0] = "Fir / TRUNK!"
+      :name_taken("TRUNK!")
+    }
+    :unknown_row => {
+      row[0] = "(notes)"
+      :unknown_row("(notes)")
+    }
+    :doubt => {
+      row[feature + 1] = "grey?"
+      :doubtful_form("grey?")
+    }
+    :mixed_cell => {
+      row[feature + 1] = "grey or NA"
+      :doubtful_form("grey or NA")
+    }
+    :stray_quote => {
+      row = ["Fir", "6\" long", "b", "c"]
+      :not_csv("{csv.ErrorKind.bare_quote.message()}")
+    }
+  }
+}
+
+test "a slip in any row is refused, with its line" (
+  plan: Plan,
+  slip: Slip,
+  choice: u8,
+  feature: Column,
+) {
+  var rows = plan.cells()
+  at = rows.find_where(row => row[0] == species_names[choice % plan.rows.size])
+    else panic("every species has a row")
+  mistake = make_slip(edit rows[at], slip, feature)
+  (text, lines) = write_csv(rows, plan.spelling)
+  _ = guide_csv.read(text) catch e {
+    expect e == BadTable { line: lines[at], mistake }
+    return
+  }
+
+  panic("it was accepted")
+}
