@@ -28,9 +28,12 @@ const table_text = """
 pub fn small_guide() -> Frozen<Guide> { Frozen.of(guide_csv.read(table_text)) }
 
 // Returns a quiz on the small guide whose first tree is of this species.
-pub fn app_with(hidden: Size, season: Season) -> App {
+pub fn app_with(hidden: Size, season: Season) -> App { dealing(small_guide(), hidden, season) }
+
+// The same, on any guide with a few species.
+pub fn dealing(trees: Frozen<Guide>, hidden: Size, season: Season) -> App {
   for seed in 0..100 {
-    app = App.new(small_guide(), season, seed)
+    app = App.new(trees, season, seed)
     if app.round.name(hidden).hidden == hidden { return app }
   }
 

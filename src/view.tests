@@ -1,8 +1,9 @@
 // A Session runs the view with no terminal.
+import ./guide { Guide, Species }
 import ./guide_csv
-import ./round { Outcome }
+import ./round { Observation, Outcome }
 import ./wording
-import ./samples { app_with, beech, elm, english_oak }
+import ./samples { app_with, beech, dealing, elm, english_oak }
 
 fn render(edit session: ui.Session, edit app: App) -> Text {
   session.render((edit provider) => with ui.View = edit provider { show(edit app) }).text()
@@ -112,6 +113,16 @@ test "species that the guide can never separate are said to be so" {
     .contains("Nothing in the guide would rule out, in any season:")
 }
 
+test "what she could have seen is listed first, and what nothing would separate last" {
+  trees = "tree,bark,fruit\n(seasons),all,summer\nTwin,a,a\nLater,a,b\nNow,b,a\nAsh,a,a"
+  app = dealing(Frozen.of(guide_csv.read(trees)), 3, :winter)
+  expect words_after(app, "ash\r").contains(
+    "Look at the bark. On this tree: a Now b "
+      + "No look in winter would help. Come back in summer for the fruit. On this tree: a Later b "
+      + "Nothing in the guide would rule out, in any season: Twin"
+  )
+}
+
 test "a verdict that's too long for the screen scrolls" {
   app = app_with(beech, :winter)
   expect not screen_after(app, "beech\r", (80, 10)).contains("Elm")
@@ -189,4 +200,56 @@ test "notes that don't fit scroll" {
   app = app_with(beech, :winter)
   expect not screen_after(app, "", (60, 12)).contains("buds")
   expect screen_after(app, "\x1b[6~", (60, 12)).contains("buds")
+}
+
+// Returns the verdict's paragraphs, each as its words.
+fn paragraphs(screen: Str) -> List<Text> {
+  screen.lines()
+    .map(line => wording.tidy(line.replace("│", " ")))
+    .split_where(line => line.is_empty())
+    .map(lines => lines.join(" "))
+}
+
+test "every lookalike is on the screen, under its own separator" (
+  seed: u16,
+  looks: [u8; 2],
+  choice: u8,
+) {
+  trees = Frozen.of(guide_csv.read(guide_csv.built_in))
+  var app = App.new(trees, none, seed), session = ui.Session.new((80, 70))
+  for look in looks {
+    session.send_keys("{trees.features[look % trees.features.size].name()}\r")
+  }
+
+  session.send_keys("{trees.species[choice % trees.species.size].name()}\r")
+  shown = paragraphs(render(edit session, edit app))
+  verdict = app.verdict else panic("the tree wasn't named")
+
+  expect shown.count(
+    paragraph => paragraph.contains("On this tree:") or paragraph.contains("Nothing in")
+  ) == Set.of(verdict.lookalikes.map(each => each.separator)).size
+  for lookalike in verdict.lookalikes {
+    group = verdict.lookalikes
+      .filter(each => each.separator == lookalike.separator)
+      .map(each => trees.species[each.species])
+    (advice, ending) = match lookalike.separator {
+      :this_season(seen) => ("Look at the", listing(trees, seen, group))
+      :other_season(seen) =>
+        ("No look in {app.round.season.name} would help.", listing(trees, seen, group))
+      :nothing => ("Nothing in the guide", "season: {group.map(each => each.name()).join(" ")}")
+    }
+
+    expect shown.any(paragraph => paragraph.starts_with(advice) and paragraph.ends_with(ending))
+  }
+}
+
+// As in "buds. On this tree: clustered Ash black Elm round".
+fn listing(trees: Guide, seen: Observation, group: [Species]) -> Text {
+  var text = "{trees.features[seen.feature].name()}. On this tree: {seen.form else "nothing"}"
+  for species in group {
+    :one_of(forms) = species.cells[seen.feature] else panic("missing data ruled it out")
+    text.add(" {species.name()} {forms.join(" or ")}")
+  }
+
+  text
 }
