@@ -1,5 +1,5 @@
 import ./round { Observation }
-import ./samples { app_with, beech, buds, leaf_edge, small_guide }
+import ./samples { app_with, ash, beech, buds, leaf_edge, small_guide }
 
 fn App.enter(edit self, line: Str) {
   @typed = line
@@ -46,4 +46,25 @@ test "every species is dealt, in every season that's allowed" {
   }
 
   expect dealt.size == if fixed is none { 20 } else { 5 }
+}
+
+test "each tree is drawn evenly, whatever the last one was" {
+  var app = App.new(small_guide(), none, 1)
+  var pairs = Map<(Size, Size), Int>(), seasons = Map<Season, Int>(), ash_barks = Map<Text, Int>()
+  for _ in 0..5000 {
+    last = app.round.name(0).hidden
+    app.next_tree()
+    hidden = app.round.name(0).hidden
+    pairs.increment((last, hidden))
+    seasons.increment(app.round.season)
+    app.enter("bark")
+    if hidden == ash and app.reply is :looked(_, :seen(seen)) {
+      ash_barks.increment(seen.form else "")
+    }
+  }
+
+  // Each margin is about four standard deviations.
+  expect pairs.size == 25 and pairs.all((_, count) => (count - 200).abs() <= 55)
+  expect seasons.size == 4 and seasons.all((_, count) => (count - 1250).abs() <= 120)
+  expect ash_barks.size == 2 and ash_barks.all((_, count) => (count - 500).abs() <= 85)
 }

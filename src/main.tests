@@ -2,6 +2,7 @@
 import sockets { FakeSignals }
 import system { FakeDisk, FakeEnv, FakeLog, FakeStdin, FakeStdout }
 import unix { FakeTerminal }
+import extra/tui
 
 with Env = FakeEnv.new(),
   Fs, Disk = FakeDisk.new(),
@@ -51,6 +52,24 @@ test "the learner's own table and season are used" {
   Stdin.after(3s, "\x11")
   expect main() == 0
   expect ["winter", "needles: flat", "Identified!"].all(text => Stdout.out.contains(text))
+}
+
+// Returns what the terminal showed just before the program left its full screen.
+fn last_screen() -> Text {
+  var pane = tui.Pane.new(80, 24, 0)
+  _ = pane.push(Stdout.out.cut_bytes("\x1b[?1049l").0)
+  pane.frame(0).text()
+}
+
+test "a seed chooses the season and the tree" {
+  run_as_written()
+  seed = each(0..4)
+  round = App.new(Frozen.of(guide_csv.read(guide_csv.built_in)), none, seed).round
+  Env.arguments = ["--seed", "{seed}"]
+  Stdin.after(1s, "ash\r")
+  Stdin.after(2s, "\x11")
+  expect main() == 0 and last_screen().contains("The tree in {round.season.name}")
+  expect last_screen().contains("It was {round.guide.species[round.name(0).hidden].name()}")
 }
 
 test "a table with a mistake is refused before the screen is taken" {

@@ -3,6 +3,7 @@
 import csv
 import random { Rng }
 import ./app { App }
+import ./coach
 import ./guide { Season }
 import ./guide_csv { BadTable, Mistake }
 import ./round { Outcome }
@@ -129,6 +130,7 @@ test "a round follows the table as it was written" (
 
   everyone = List.filled_by(plan.rows.size, species => species)
   possible = everyone.filter(each => not looks.any(at => plan.cannot_have(each, at, shown[at])))
+  expect (coach.species_left(app.round).last() else everyone.size) == possible.size
   accepted = everyone.filter(each => not [0, 1, 2].any(at => plan.cannot_have(each, at, shown[at])))
   for named in everyone {
     var answered = copy app
