@@ -31,16 +31,44 @@ A table has a column for each feature and a row for each species:
 - A `/` or the word `or` separates the forms that a species can have. In a heading or a species' name, it gives other names that can be typed.
 - `?` or an empty cell is missing data, which never rules a species out.
 - Forms are compared as they're spelled, apart from case and extra spaces. A feature's page in the field guide shows any that were spelled in two ways.
-- The `(seasons)` and `(tip)` rows are optional. A feature with no seasons can be seen all year.
+- The `(seasons)` and `(tip)` rows are optional. List a feature's seasons one by one, and not as a range. A feature with no seasons can be seen all year.
 
 ## What's proved
-For any table, once it has been read:
+The proofs are about calls that return, so they don't rule out a panic.
+
+**The quiz,** for any table, once it has been read:
 - A species is ruled out just when you've observed a form that it can't have. Missing data, on either side, rules out nothing.
 - The hidden tree is never ruled out, and its name is always accepted. A name that your observations rule out is never accepted.
 - You can observe just the features that are in season, and looking doesn't change the tree.
-- A name is accepted just when nothing that can be seen this season would rule it out.
-- The verdict has every lookalike that you didn't exclude, and no others. The observation given for each does rule it out, and is one for this season if there is one. None is given only if no feature would do.
+- A name is accepted just when nothing that can be seen this season would rule it out. If your notes had already ruled it out, the verdict has one of them that does.
+- The verdict has every lookalike that you didn't exclude, once each, and no others. The observation given for each does rule it out, and is one for this season if there is one. None is given only if no feature would do.
+- Of the observations that could be given, it's the one that excludes the most lookalikes, and a tie goes to the earlier column.
 - An accepted name counts as identified just when no remaining lookalike could be excluded this season.
+- A line that's understood as a feature inspects that feature, and one that's understood as a species' whole name is judged and scored, once. Any other leaves the tree, the notes and the score as they were. Understanding the line is only tested.
+- There's a best first look whenever a feature is in season. It's the one in season with the lowest average, and a tie goes to the earlier column. Working out the averages is only tested.
+
+These stop at the quiz's state. Drawing it on the screen is only tested.
+
+**Keeping the tree hidden:**
+- The two calls that tell of the tree, a look and a verdict, are made only for a submitted line. The view submits a line only when the input reports Enter.
+- Suppose that two trees have looked alike so far, and the same line is entered for each. Unless it names the tree, or leaves different notes, all the fields that a screen can read are still alike.
+
+That doesn't cover a new way to ask about the tree, or a screen that compares a whole round with one of its own. So the screens themselves are compared in tests.
+
+**Reading a table:**
+- In a table that's accepted, no form is blank, has a `?` or is one of the words for missing data. A cell that's just such a word is read as missing. Every feature has a season.
+- A cell that's read as forms has all of its parts, and no others.
+- A species' row adds that species, with each cell under its own feature. A row of the wrong width is refused, unless it's empty.
+- A table is accepted only if it was read to its end, and no row was found to have a mistake.
+
+These take the CSV parser, tidying a cell, splitting it into parts and the list of words for missing data as they are. A reader that refused every table, or took every cell as missing, would also meet them, so it's tests that show that a good table is read in full.
 
 ## What's only tested
-Reading the table, understanding what you type, the score, choosing the most useful of several separating observations, the best first look, and the screens, including that they don't give the tree away. The built-in descriptions haven't been checked by a botanist.
+- **From a table's text to the verdict.** Generated tables are written in varied spellings and layouts, and rounds on them are compared with a plain model. That covers the seasons row too.
+- **Refusals.** Each kind of mistake is tried, and slips in a species' row of a generated table have to be reported at their line.
+- **That the screens don't give the tree away.** The same keys are pressed for trees that differ only in what wasn't inspected, in every season, and the text, styles and cursor have to match.
+- **What the screens show,** including every lookalike under its observation, and each count of the score under its own name.
+- Understanding what you type, the averages and the counts in the review, that trees are drawn evenly, and the command line.
+- The built program is played on a real terminal, including on a table of 2,000 species.
+
+That a guide has a species, with a name and a cell for each feature, is a condition on its type, which is checked at run time wherever the compiler can't prove it. The built-in descriptions haven't been checked by a botanist.
