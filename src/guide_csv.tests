@@ -86,6 +86,11 @@ test "an accent is the same however it's encoded" {
   expect cell_of("Cafe\u{301} au lait") == cell_of("caf\u{e9} au lait")
 }
 
+test "a character that can't be seen isn't a form, or part of one" {
+  expect cell_of("\u{200b}") == :missing
+  expect cell_of(each("smooth\u{200b}", "smo\u{ad}oth", "\u{200e} smooth")) == cell_of("smooth")
+}
+
 test "a spreadsheet's export is read" {
   exported = "\u{feff}tree;bark\r\n;\r\nAsh;smooth\r\n"
   expect read(exported) == read("tree,bark\nAsh,smooth")
