@@ -2,10 +2,12 @@
 // expected comes from the plan that a table was written from, and not from the guide that was read.
 import csv
 import random { Rng }
+import unicode
 import ./app { App }
 import ./coach
 import ./guide { Season }
 import ./guide_csv { BadTable, Mistake }
+import ./request
 import ./round { Outcome }
 
 const feature_names: [Str] = ["bark", "leaf edge", "buds"]
@@ -147,6 +149,28 @@ test "a round follows the table as it was written" (
       } else {
         :guessed
       }
+  }
+}
+
+// Puts a character from one of Unicode's ranges of invisible ones anywhere in the text.
+fn with_invisible(text: Str, edit rng: Rng) -> Text {
+  ranges = unicode.property_ranges("Default_Ignorable_Code_Point") else panic("it's a property")
+  first = ranges[2 * rng.below(ranges.size / 2)]
+  var chars = text.char_list()
+  chars.insert(rng.below(chars.size + 1), Char(u32(first)))
+  chars.map(char => "{char}").join("")
+}
+
+test "tables and lines that look the same mean the same" (plan: Plan, seed: u16) {
+  var rng = random.new(seed), rows = plan.cells()
+  trees = guide_csv.read(write_csv(rows, plan.spelling).0)
+  for edit row in rows {
+    for edit cell in row { cell = with_invisible(cell, edit rng) }
+  }
+
+  expect guide_csv.read(write_csv(rows, plan.spelling).0) == trees
+  for topic in request.topics(trees) {
+    expect request.understand(trees, with_invisible(topic.title(trees), edit rng)) == :exact(topic)
   }
 }
 
