@@ -1,12 +1,16 @@
 // Comparing and joining the words that people write.
 import unicode
 
-// Returns the text with one space between its words, and none around them.
-pub fn tidy(text: Str) -> Text { unicode.words(text).join(" ") }
+// Returns the text with one space between its words, and none around them. Characters that can't be
+// seen are dropped, since nobody could find the difference that they make.
+pub fn tidy(text: Str) -> Text {
+  visible = unicode.split_where(text, char => unicode.is_default_ignorable(char)).join("")
+  unicode.words(visible).join(" ")
+}
 
 // Returns a name's words in a form that ignores case and punctuation.
 pub fn key_words(name: Str) -> List<Text> {
-  key = unicode.name_key(name).replace("'", "").replace("’", "")
+  key = unicode.name_key(tidy(name)).replace("'", "").replace("’", "")
   unicode
     .split_where(key, char => char.is_space() or unicode.is_punctuation_or_symbol(char))
     .filter(word => not word.is_empty())
