@@ -66,6 +66,11 @@ test "missing data is still missing beside a stray slash" {
   expect cell_of(each("{word}", "{word}/", "/ {word}")) == :missing
 }
 
+test "missing data is still missing in other punctuation" {
+  expect cell_of(each("(unknown)", "Unknown.", "(n/a)", "N.A", "no-data", "---", "...", "\u{2212}"))
+    == :missing
+}
+
 test "a cell that mixes forms with missing data is refused" {
   word = each(ways_to_say_missing)
   cell = each("smooth / {word}", "{word} or smooth", "smooth/{word}/scaly")
