@@ -1,3 +1,5 @@
+import random { Rng }
+
 fn cell_of(text: Str) -> Cell { read("tree,bark\nAsh,{text}\n").species[0].cells[0] }
 
 fn refusal(text: Str) -> Text {
@@ -76,6 +78,40 @@ test "a cell that mixes forms with missing data is refused" {
   cell = each("smooth / {word}", "{word} or smooth", "smooth/{word}/scaly")
   expect refusal("tree,bark\nAsh,{cell}")
     == "line 2: \"{cell}\" mixes forms with missing data. For missing data, write ? alone"
+}
+
+// Returns up to two of Unicode's punctuation marks, which are often ASCII.
+fn some_marks(edit rng: Rng) -> Text {
+  ranges = unicode.property_ranges("Punctuation") else panic("it's a category")
+  List
+    .filled_by(rng.below(3), _ => {
+      choices = if rng.below(2) == 0 { 8 } else { ranges.size / 2 }
+      "{Char(u32(ranges[2 * rng.below(choices)]))}"
+    })
+    .join("")
+}
+
+test "punctuation never turns missing data into a form, or a form into missing data" (seed: Int) {
+  var rng = random.new(seed)
+  (start, middle, end) = (some_marks(edit rng), some_marks(edit rng), some_marks(edit rng))
+  for word in ["", "unknown", "N{middle}A", "no {middle}data"] {
+    expect read_cell("{start}{word}{end}") == :missing
+  }
+
+  for word in ["unknown", "n/a", "no data"] {
+    for (open, close) in [(" / ", ""), (" or ", ""), (", ", ""), ("; ", ""), (" (", ")")] {
+      expect read_cell("smooth{open}{start}{word}{end}{close}") fails :doubtful_form(_)
+    }
+  }
+
+  for form in ["smooth", "5", "+", "木"] {
+    cell = "{start}{form}{end}"
+    if cell.contains("?") {
+      expect read_cell(cell) fails :doubtful_form(_)
+    } else {
+      expect read_cell(cell) == :one_of([folded(cell)])
+    }
+  }
 }
 
 test "a form may contain a word for missing data" {
