@@ -18,7 +18,7 @@
 ## Other rules
 - The species, the season and each varying form are drawn evenly, and afresh for each tree, so a species can come up twice running.
 - Where the table has no data for the hidden tree's feature, the look says so, and rules nothing out.
-- A dash, `--`, `n/a`, `#N/A`, `n.a.`, `NA`, `unknown` and `no data` also mean missing data. `none` is an ordinary form. A cell is refused if it lists one of those beside a form, as in `smooth / unknown`, or mixes `?` with other text.
+- `n/a`, `unknown` and `no data` also mean missing data, however they're punctuated, and so does punctuation alone, such as a dash, `...` or `*`. `none` and symbols such as `+` are ordinary forms. A cell is refused if it has missing data or a `?` beside a form, as in `smooth / unknown` or `smooth (n/a)`.
 - Characters that can't be seen, such as a zero-width space or a soft hyphen, are dropped from the table and ignored in a typed line.
 - `and/or` separates forms as `or` does.
 - Seasons are listed one by one, between spaces, commas, `;`, `/`, `&` or `+`. Any other mark is refused, so a range such as `spring-autumn` is.

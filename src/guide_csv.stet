@@ -6,10 +6,9 @@ import ./wording
 
 pub const built_in: Str = embed "trees.csv"
 
-// Taken as a form, any of these would let missing data rule a species out.
-const words_for_missing = [
-  "?", "-", "--", "–", "—", "n/a", "#n/a", "n.a.", "na", "no data", "unknown",
-]
+// Taken as a form, any of these would let missing data rule a species out. They're written as
+// `bare` leaves them, so the first is also "?" or a dash, and the second is "n/a".
+const words_for_missing = ["", "na", "nodata", "unknown"]
 
 pub type Mistake =
   | not_utf8
@@ -198,7 +197,7 @@ fn read_seasons(cell: Str) -> List<Season> {
 
 fn read_cell(cell: Str) -> Cell {
   spec written = alternatives(folded(cell))
-  claim if words_for_missing.has(folded(cell)) { succeeds and result is :missing }
+  claim if words_for_missing.has(bare(folded(cell))) { succeeds and result is :missing }
   claim if succeeds { is_data(result) }
 
   // No form is lost, which would rule out a species that can have it, and none is made up.
@@ -209,10 +208,9 @@ fn read_cell(cell: Str) -> Cell {
   text = folded(cell)
   if means_missing(text) { return :missing }
   parts = alternatives(text)
-  if means_missing(parts.join("/")) { return :missing }
 
   // A species that's "smooth?" or "smooth / unknown" may have any form, or just that one.
-  if parts.any(part => part.contains("?") or means_missing(part)) or has_split_word(parts) {
+  if parts.any(part => part.contains("?") or means_missing(part)) or has_missing_word(parts) {
     fail Mistake.doubtful_form(cell)
   }
 
@@ -226,7 +224,7 @@ spec fn is_data(cell: Cell) -> Bool {
   match cell {
     :missing => true
     :one_of(forms) => every form in forms {
-      not form.is_empty() and not form.contains("?") and not words_for_missing.has(form)
+      not form.is_empty() and not form.contains("?") and not words_for_missing.has(bare(form))
     }
   }
 }
@@ -234,12 +232,30 @@ spec fn is_data(cell: Cell) -> Bool {
 // Returns the cell as forms are compared, with one case and one way to write an accent.
 fn folded(cell: Str) -> Text { unicode.nfc(unicode.lower(cell)) }
 
-fn means_missing(text: Str) -> Bool { words_for_missing.any(each => each == text) }
+fn means_missing(text: Str) -> Bool {
+  letters = bare(text)
+  words_for_missing.any(each => each == letters)
+}
 
-// Whether two neighbours are the halves of a word such as "n/a".
-fn has_split_word(parts: [Text]) -> Bool {
-  for at in 1..parts.size {
-    if means_missing("{parts[at - 1]}/{parts[at]}") { return true }
+// Drops spaces and punctuation. Symbols stay, since "+" can be a form, apart from the minus sign,
+// which passes for a dash.
+fn bare(text: Str) -> Text { unicode.split_where(text, char => is_mark(char)).join("") }
+
+fn is_mark(char: Char) -> Bool {
+  kind = unicode.category(char).label
+  char.is_space() or char == '\u{2212}' or kind.starts_with("P") or kind == "Cc"
+}
+
+const around_remarks = ascii_set(",;()")
+
+// Whether a word for missing data is inside a part, as in "smooth (unknown)", or was cut in two, as
+// "n/a" is.
+fn has_missing_word(parts: [Text]) -> Bool {
+  pieces = parts
+    .flat_map(part => part.split_in(around_remarks).map(piece => bare(piece)))
+    .filter(piece => not piece.is_empty())
+  for at, piece in pieces {
+    if means_missing(piece) or (at > 0 and means_missing(pieces[at - 1] + piece)) { return true }
   }
 
   false
