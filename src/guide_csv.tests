@@ -123,6 +123,19 @@ test "and/or separates forms" {
   expect cell_of("smooth and/or scaly") == :one_of(["smooth", "scaly"])
 }
 
+test "a list that can't be split for sure is refused" {
+  cell = each(
+    "smooth, scaly or ridged",
+    "smooth, or scaly",
+    "either smooth or scaly",
+    "smooth (or scaly)",
+    "smooth (grey/brown)",
+    "smooth and / or scaly",
+  )
+  expect refusal("tree,bark\nAsh,\"{cell}\"")
+    == "line 2: it isn't clear which forms \"{cell}\" lists. Put just a / between them"
+}
+
 test "an accent is the same however it's encoded" {
   expect cell_of("Cafe\u{301} au lait") == cell_of("caf\u{e9} au lait")
 }
