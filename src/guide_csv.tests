@@ -136,6 +136,39 @@ test "a list that can't be split for sure is refused" {
     == "line 2: it isn't clear which forms \"{cell}\" lists. Put just a / between them"
 }
 
+const plain_joints: [Str] = ["/", " / ", " or ", " and/or "]
+const other_joints: [Str] = [", or ", "; or ", ", and/or ", " and / or ", "/or ", ", / ", " or or "]
+
+type ListStyle = plain | either | commas | semicolons | aside
+type Joints = List<u8> where 1 <= it.size <= 3
+
+test "a list is read as just its forms, or else it's refused" (joints: Joints) {
+  forms: List<Text> = ["smooth", "pale grey (when young)", "orange", "black and white"]
+  all_joints = plain_joints + other_joints
+  chosen = joints.map(joint => all_joints[joint % all_joints.size])
+  style = each(ListStyle.all)
+  var cell = if style == :either { "either smooth" } else { "smooth" }
+  for at, joint in chosen {
+    is_last = at == chosen.size - 1
+    cell.add(match style {
+      :commas if not is_last => ", {forms[at + 1]}"
+      :semicolons if not is_last => "; {forms[at + 1]}"
+      :aside if is_last => " ({joint.trim_start()}{forms[at + 1]})"
+      else => "{joint}{forms[at + 1]}"
+    })
+  }
+
+  // With no "or", a comma may be inside a form, as in "long, pointed / round".
+  if style is :commas | :semicolons and not chosen[chosen.size - 1].contains("or") { return }
+
+  found = read_cell(cell) catch _ {
+    expect style != :plain or not chosen.all(joint => plain_joints.has(joint))
+    return
+  }
+
+  expect found == :one_of(copy forms[..=chosen.size])
+}
+
 test "an accent is the same however it's encoded" {
   expect cell_of("Cafe\u{301} au lait") == cell_of("caf\u{e9} au lait")
 }
