@@ -4,7 +4,7 @@
 - **Is "indistinguishable" about two species, or about the tree in front of her?** We chose the tree. Where two species overlap in a feature that varies, the other name is accepted if this tree shows a form that both can have, and refused if it shows one that the other can't.
 - **Is a right name on too little evidence accepted?** We accept it, but call it a guess, and score it apart from an identification.
 - **Can a season hide a feature on some species only?** Not here. A feature's seasons hold for the whole table, so an evergreen's leaves would be hidden in winter like any others. The built-in trees all drop their leaves.
-- **Does a comma separate forms?** We say no, since `long, pointed` is one form. So `smooth, scaly or ridged` is two forms and not three, and smooth bark would rule that species out. The field guide's page shows how it was read.
+- **Does a comma separate forms?** We say no, since `long, pointed` is one form. So `smooth, scaly` is one form too, and smooth bark would rule that species out. The same goes for a semicolon or a line break. The field guide's page shows how it was read. The alternative is to refuse every comma in a form.
 
 ## Rules that must always hold
 1. A species is ruled out only by something that I saw and that it can't have. Missing data never rules it out.
@@ -20,7 +20,7 @@
 - Where the table has no data for the hidden tree's feature, the look says so, and rules nothing out.
 - `n/a`, `unknown` and `no data` also mean missing data, however they're punctuated, and so does punctuation alone, such as a dash, `...` or `*`. `none` and symbols such as `+` are ordinary forms. A cell is refused if it has missing data or a `?` beside a form, as in `smooth / unknown` or `smooth (n/a)`.
 - Characters that can't be seen, such as a zero-width space or a soft hyphen, are dropped from the table and ignored in a typed line.
-- `and/or` separates forms as `or` does.
+- `and/or` separates forms as `or` does. A list that can't be split for sure is refused: one with both `or` and a comma or a semicolon, one that starts with `either`, one that's split inside brackets, and one with a stray `or`, `and` or comma beside a `/`.
 - Seasons are listed one by one, between spaces, commas, `;`, `/`, `&` or `+`. Any other mark is refused, so a range such as `spring-autumn` is.
 - No two features or species may share a name, ignoring case and punctuation.
 - A tree is named once. Part of a species' name only fills in the rest, and needs a second Enter.

@@ -22,6 +22,7 @@ pub type Mistake =
   | repeated_row(Text)
   | unknown_season(Text)
   | doubtful_form(Text)
+  | unclear_list(Text)
 
 pub data BadTable { line: Size, mistake: Mistake }
 
@@ -40,6 +41,7 @@ pub fn BadTable.message(self) -> Text {
     :unknown_season(word) => "\"{word}\" isn't spring, summer, autumn, winter or all"
     :doubtful_form(cell) =>
       "\"{cell}\" mixes forms with missing data. For missing data, write ? alone"
+    :unclear_list(cell) => "it isn't clear which forms \"{cell}\" lists. Put just a / between them"
   }
 
   "line {@line}: {reason}"
@@ -214,9 +216,29 @@ fn read_cell(cell: Str) -> Cell {
     fail Mistake.doubtful_form(cell)
   }
 
+  if not is_clear_list(text, parts) { fail Mistake.unclear_list(cell) }
+
   var forms = List<Text>()
   for form in parts { forms.push_unique(form) }
   if Forms.of(forms) is some(known) { :one_of(known) } else { :missing }
+}
+
+const around_words = ascii_set(" ,;/()[]")
+
+fn has_or(text: Str) -> Bool { text.split_in(around_words).any(word => word == "or") }
+
+// Whether each part is a whole form, with none of the list's own wording left in it.
+fn is_clear_list(text: Str, parts: [Text]) -> Bool {
+  // "long, pointed or round" may be two forms, and "smooth, scaly or ridged" is three.
+  if has_or(text) and (text.contains(",") or text.contains(";")) { return false }
+  if parts.any(part => has_or(part)) { return false }
+
+  parts.size <= 1 or parts.all(part => {
+    not part.starts_with("either ")
+      and not [" and", ",", ";"].any(ending => part.ends_with(ending))
+      and part.count("(") == part.count(")")
+      and part.count("[") == part.count("]")
+  })
 }
 
 // The harm: missing data or a doubt that's taken as a form, and so rules species out.
