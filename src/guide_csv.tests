@@ -183,6 +183,13 @@ test "a spreadsheet's export is read" {
   expect read(exported) == read("tree,bark\nAsh,smooth")
 }
 
+test "a row that isn't a species isn't taken for one" {
+  expect refusal("tree,buds\nSeasons,winter\nAsh,black")
+    == `line 2: "Seasons" should be written (seasons) or (tip), in round brackets`
+  expect refusal("tree,buds\nAsh,black\ntree,buds\nElm,round")
+    == "line 3: there's already a heading row"
+}
+
 test "a mistake is reported with its line" {
   expect refusal("") == "line 1: the table has no species"
   expect refusal("tree,bark\nAsh\n") == "line 2: this row has 1 cell, but the first row has 2"
