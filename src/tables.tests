@@ -240,3 +240,28 @@ test "a slip in any row is refused, with its line" (
 
   panic("it was accepted")
 }
+
+test "a row about the features is never read as a species, or as the headings" (
+  plan: Plan,
+  seed: u16,
+) {
+  var rng = random.new(seed), rows = plan.cells()
+  label = one_of(["", "[", "*", "#", "("], edit rng)
+    + one_of(["seasons", "Season", "TIP", "tips"], edit rng)
+    + one_of(["", "]", ":", "*"], edit rng)
+  (row, at): (List<Text>, Int) = match rng.below(3) {
+    0 => ([label, "winter", "all", "spring"], 1 + rng.below(rows.size))
+    1 => ([one_of([label, "(seasons)", "(tip)"], edit rng), "winter", "all", "spring"], 0)
+    else =>
+      (rows[0].map(cell => one_of([cell, cell.upper_ascii()], edit rng)), 1 + rng.below(rows.size))
+  }
+
+  rows.insert(at, row)
+  (text, lines) = write_csv(rows, plan.spelling)
+  _ = guide_csv.read(text) catch e {
+    expect e.line == lines[at]
+    return
+  }
+
+  panic("it was accepted")
+}
