@@ -22,6 +22,7 @@
 - Characters that can't be seen, such as a zero-width space or a soft hyphen, are dropped from the table and ignored in a typed line.
 - `and/or` separates forms as `or` does. A list that can't be split for sure is refused: one with both `or` and a comma or a semicolon, one that starts with `either`, one that's split inside brackets, and one with a stray `or`, `and` or comma beside a `/`.
 - Seasons are listed one by one, between spaces, commas, `;`, `/`, `&` or `+`. Any other mark is refused, so a range such as `spring-autumn` is.
+- A row that begins with `seasons` or `tip` without its round brackets is refused, and so is a second copy of the headings.
 - No two features or species may share a name, ignoring case and punctuation.
 - A tree is named once. Part of a species' name only fills in the rest, and needs a second Enter.
 - A request that's unknown, ambiguous or out of season costs nothing.

@@ -19,6 +19,7 @@ pub type Mistake =
   | no_name(column: Size)
   | name_taken(Text)
   | unknown_row(Text)
+  | no_brackets(Text)
   | repeated_row(Text)
   | unknown_season(Text)
   | doubtful_form(Text)
@@ -37,6 +38,7 @@ pub fn BadTable.message(self) -> Text {
     :no_name(column) => "column {column} needs a name"
     :name_taken(name) => "\"{name}\" is already the name of a feature or a species"
     :unknown_row(label) => "\"{label}\" isn't (seasons) or (tip)"
+    :no_brackets(label) => "\"{label}\" should be written (seasons) or (tip), in round brackets"
     :repeated_row(label) => "there's already a {label} row"
     :unknown_season(word) => "\"{word}\" isn't spring, summer, autumn, winter or all"
     :doubtful_form(cell) =>
@@ -49,6 +51,7 @@ pub fn BadTable.message(self) -> Text {
 
 // What has been read so far. `taken` has the key words of every name.
 type Draft {
+  headings: List<Text> = [],
   features: List<Feature> = [],
   species: List<Species> = [],
   taken: Set<List<Text>> = Set(),
@@ -129,21 +132,37 @@ fn Draft.add_row(edit self, row: [Text]) {
 
   // A spreadsheet saves an empty row as a line of commas.
   if row.all(cell => cell.is_empty()) { return }
-  if @features.is_empty() { return @add_features(row[1..]) }
+  if @features.is_empty() { return @add_features(row) }
 
   width = @features.size + 1
   if row.size != width { fail Mistake.wrong_width(row.size, width) }
   if row[0].starts_with("(") { return @describe_features(unicode.lower(row[0]), row[1..]) }
+  if is_label(row[0]) { fail Mistake.no_brackets(row[0]) }
+  if @is_headings(row) { fail Mistake.repeated_row("heading") }
 
   names = @take_names(row[0], column: 1)
   @species.push(Species { names, cells: row[1..].map(cell => read_cell(cell)) })
 }
 
+// Whether the cell was meant to begin a (seasons) or a (tip) row.
+fn is_label(cell: Str) -> Bool {
+  wording.key_words(cell) is [word] and word is "season" | "seasons" | "tip" | "tips"
+}
+
+fn Draft.is_headings(self, row: [Text]) -> Bool {
+  for at, heading in @headings {
+    if not unicode.equals_no_case(row[at], heading) { return false }
+  }
+
+  true
+}
+
 fn Draft.add_features(edit self, headings: [Text]) {
   proved require @species.is_empty()
 
-  if headings.is_empty() { fail Mistake.no_features }
-  for at, heading in headings {
+  if headings.size < 2 or is_label(headings[0]) { fail Mistake.no_features }
+  @headings = copy headings
+  for at, heading in headings[1..] {
     names = @take_names(heading, column: at + 2)
     @features.push(Feature { names, seasons: copy Season.all })
   }
