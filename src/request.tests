@@ -41,3 +41,10 @@ test "every name in a table can be typed, even one made of filler" {
     for name in topic.names(trees) { expect understand(trees, name) == :exact(topic) }
   }
 }
+
+test "a sentence around one name isn't taken for a shorter one" {
+  trees = guide_csv.read("species,shape,tree shape\nTulip,x,y\nTulip tree,x,y")
+  expect understand(trees, "is it a tulip tree?") == :ambiguous([:species(0), :species(1)])
+  expect understand(trees, "look at the tree shape") == :ambiguous([:feature(0), :feature(1)])
+  expect understand(trees, "is it a tulip?") == :exact(:species(0))
+}
