@@ -48,3 +48,25 @@ test "a sentence around one name isn't taken for a shorter one" {
   expect understand(trees, "look at the tree shape") == :ambiguous([:feature(0), :feature(1)])
   expect understand(trees, "is it a tulip?") == :exact(:species(0))
 }
+
+// Many of these are filler too, so that the names overlap with each other and with the sentence.
+const name_words: [Str] = ["tulip", "tulips", "oak", "tree", "a", "of"]
+
+type Picks = List<u8> where 1 <= it.size <= 3
+type Table = List<Picks> where 1 <= it.size <= 12
+
+test "a sentence around a name is never taken for something else" (picks: Table) {
+  names =
+    Set.of(picks.map(name => name.map(at => name_words[at % name_words.size]).join(" "))).keys()
+  trees = guide_csv.read("species,bark\n" + names.map(name => "{name},x\n").join(""))
+  (start, end) = (each("", "is it a ", "i think it's the "), each("", " tree", ", i think"))
+  for at, name in names {
+    line = "{start}{name}{end}"
+    meant = Topic.species(names.find(line) else at)
+    expect match understand(trees, line) {
+      :exact(topic) | :partial(topic) => topic == meant
+      :ambiguous(found) => found.has(meant)
+      :unknown => not name.contains("tulip") and not name.contains("oak")
+    }
+  }
+}
