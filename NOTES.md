@@ -25,6 +25,7 @@
 - A row that begins with `seasons` or `tip` without its round brackets is refused, and so is a second copy of the headings.
 - No two features or species may share a name, ignoring case and punctuation.
 - A tree is named once. Part of a species' name only fills in the rest, and needs a second Enter.
+- A name may be typed in a sentence. One that fits two names, as `is it a tulip tree?` fits Tulip and Tulip tree, is ambiguous.
 - A request that's unknown, ambiguous or out of season costs nothing.
 - The quiz doesn't say which species are still possible until the tree is named.
 - Of the observations that would separate a lookalike, the one shown excludes the most lookalikes. A tie goes to the earlier column.

@@ -32,9 +32,16 @@ pub fn understand(trees: Guide, typed: Str) -> Request {
   words = wording.key_words(typed)
   if topics_where(trees, name => name == words) is [topic] { return :exact(topic) }
 
-  wanted = words.filter(word => not filler.any(each => each == word))
+  wanted = without_filler(words)
   if wanted.is_empty() { return :unknown }
-  if topics_where(trees, name => name == wanted) is [topic] { return :exact(topic) }
+  if topics_where(trees, name => name == wanted) is [topic] {
+    // What was dropped may be part of another name, as in "is it a tulip tree?".
+    fitting = topics_where(
+      trees,
+      name => without_filler(name) == wanted and name.all(word => words.has(word)),
+    )
+    return if fitting.size == 1 { :exact(topic) } else { :ambiguous(fitting) }
+  }
 
   found = topics_where(trees, name => wanted.all(word => name.any(each => is_form_of(word, each))))
   match found {
@@ -42,6 +49,10 @@ pub fn understand(trees: Guide, typed: Str) -> Request {
     [topic] => :partial(topic)
     else => :ambiguous(found)
   }
+}
+
+fn without_filler(words: [Text]) -> List<Text> {
+  words.filter(word => not filler.any(each => each == word))
 }
 
 // Returns the topics that have a name whose key words pass the test.
