@@ -253,3 +253,10 @@ fn listing(trees: Guide, seen: Observation, group: [Species]) -> Text {
 
   text
 }
+
+test "a long heading doesn't push an observation out of the notes" {
+  trees = guide_csv.read(
+    "tree,bark,arrangement of the buds and side shoots along this year's twig\nAsh,ridged,paired"
+  )
+  expect screen_after(App.new(Frozen.of(trees), :winter, 0), "bark\rroots\r").contains("ridged")
+}
