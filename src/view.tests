@@ -260,3 +260,25 @@ test "a long heading doesn't push an observation out of the notes" {
   )
   expect screen_after(App.new(Frozen.of(trees), :winter, 0), "bark\rroots\r").contains("ridged")
 }
+
+type NameLength = Int where 0 <= it <= 20
+type Columns = Int where 40 <= it <= 120
+
+test "each screen shows its forms, however long the names are" (
+  feature_length: NameLength,
+  species_length: NameLength,
+  columns: Columns,
+) {
+  table_text = """
+    tree,bark,buds{" long".repeat(feature_length)}
+    Ash,zig,same
+    Elm{" long".repeat(species_length)},zag,same
+    """
+  app = dealing(Frozen.of(guide_csv.read(table_text)), 0, :winter)
+  (keys, form) = each(
+    ("bark\rroots\r", "zig"),  // the notes, once the reply has gone
+    ("\t\x1b[F", "zag"),       // the elm's page
+    ("ash\r", "zag"),          // the elm as a lookalike
+  )
+  expect screen_after(app, keys, (columns, 24)).contains(form)
+}
