@@ -30,5 +30,6 @@
 - The quiz doesn't say which species are still possible until the tree is named.
 - Of the observations that would separate a lookalike, the one shown excludes the most lookalikes. A tie goes to the earlier column.
 - The best first look is the one in season that leaves the fewest species on average. A tie goes to the earlier column.
+- A long name wraps, so that the forms beside it keep half of the room.
 - The score isn't saved.
 - The exit code is 1 for a table or a terminal that can't be used, 2 for a wrong command line, and 130 after Ctrl-C.

@@ -9,14 +9,16 @@ import ./round { Observation, Round }
 
 const scroll_rows = 5
 
-pub fn show(edit app: App) {
+pub fn show(edit app: App, columns: Size) {
   trees = app.round.guide
   topics = request.topics(trees)
-  width = phrases.widest(topics.map(topic => topic.title(trees)))
+
+  // The borders, the padding and the scrollbar take five columns.
+  widest = phrases.widest(topics.map(topic => topic.title(trees)))
+  width = min(widest.clamp(12, 25) + 5, columns / 2)
   var page = app.guide_page
   ui.row(() => {
-    // The borders, the padding and the scrollbar take five columns.
-    ui.panel("Field guide", width: :fixed(min(max(width, 12), 25) + 5), padding: (1, 0), () => {
+    ui.panel("Field guide", width: :fixed(width), padding: (1, 0), () => {
       page = ui.list("contents", topics.size, page, at => {
         ui.label(
           topics[at].title(trees),
@@ -29,7 +31,7 @@ pub fn show(edit app: App) {
       // Each page starts at its top.
       ui.scroll("page {page}", takes_focus: false, () => match topics[page] {
         :feature(at) => feature_page(app.round, at)
-        :species(at) => species_page(trees, at)
+        :species(at) => species_page(trees, at, columns - width)
       })
     })
   })
@@ -66,11 +68,11 @@ fn feature_page(round: Round, at: Size) {
 
 fn is_form_of(seen: Observation?, form: Str) -> Bool { seen is some(noted) and noted.form == form }
 
-fn species_page(trees: Guide, at: Size) {
-  width = phrases.widest(trees.features.map(feature => feature.name()))
+fn species_page(trees: Guide, at: Size, columns: Int) {
+  width = phrases.name_column(trees.features.map(feature => feature.name()), columns)
   for position, cell in trees.species[at].cells {
     ui.row(gap: 2, () => {
-      ui.label(trees.features[position].name(), width: :fixed(width))
+      ui.text(trees.features[position].name(), width: :fixed(width))
       ui.text(
         phrases.cell_text(cell),
         style: if cell is :missing { faint } else { strong },

@@ -16,8 +16,9 @@ const min_notes_columns = 48
 
 pub fn show(edit app: App) {
   ui.with_size((columns, _) => ui.row(height: :fill, () => {
-    notes(app.round)
-    if columns >= min_notes_columns + picture.columns { picture.show(app.round.season) }
+    has_picture = columns >= min_notes_columns + picture.columns
+    notes(app.round, if has_picture { columns - picture.columns } else { columns })
+    if has_picture { picture.show(app.round.season) }
   }))
 
   ui.column(
@@ -34,21 +35,21 @@ pub fn show(edit app: App) {
   if not app.typed.is_empty() and ui.is_pressed(:escape, help: "clear") { app.typed.clear() }
 }
 
-fn notes(round: Round) {
+fn notes(round: Round, columns: Int) {
   features = round.guide.features
-  name_width = phrases.widest(features.map(feature => feature.name()))
+  name_width = phrases.name_column(features.map(feature => feature.name()), columns)
   ui.panel("Your notes on a tree in {round.season.name}", width: :fill, padding: (1, 0), () => {
     ui.scroll_list("notes", features.size, takes_focus: false, at => ui.row(gap: 2, () => {
       feature = features[at]
       width: ui.Length = :fixed(name_width)
       if round.observations.first_where(seen => seen.feature == at) is some(seen) {
-        ui.label(feature.name(), width: width)
+        ui.text(feature.name(), width: width)
         ui.text(phrases.form_text(seen), style: strong, width: :fill)
       } else if feature.is_visible_in(round.season) {
-        ui.label(feature.name(), width: width)
+        ui.text(feature.name(), width: width)
         ui.label("?")
       } else {
-        ui.label(feature.name(), style: faint, width: width)
+        ui.text(feature.name(), style: faint, width: width)
         ui.label("not in {round.season.name}", style: faint)
       }
     }))

@@ -34,3 +34,10 @@ pub fn cell_text(cell: Cell) -> Text {
 
 // Returns the width of a column that holds these names.
 pub fn widest(names: [Str]) -> Size { names.map(name => unicode.display_width(name)).max() else 0 }
+
+// Returns the width of a column of names that has forms beside it, in a panel this wide. A long
+// name has to wrap, so that half of the room is left for them.
+pub fn name_column(names: [Str], panel_columns: Int) -> Size {
+  // The borders, the padding, the scrollbar and the gap take seven columns.
+  min(widest(names), max((panel_columns - 7) / 2, 1))
+}

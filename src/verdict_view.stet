@@ -12,12 +12,12 @@ table headline(outcome: Outcome) -> (Str, Style) {
   :mistaken   => ("Not this time.", Style { color: :red, bold: true })
 }
 
-pub fn show(round: Round, verdict: Verdict) {
+pub fn show(round: Round, verdict: Verdict, columns: Int) {
   ui.panel("The tree in {round.season.name}", padding: (1, 0), () => ui.scroll("verdict", () => {
     ui.column(gap: 1, () => {
       (title, style) = headline(verdict.outcome)
       ui.styled_text([run(title, style), run(" {explanation(round, verdict)}")])
-      lookalikes(round, verdict.lookalikes)
+      lookalikes(round, verdict.lookalikes, columns)
       review(round)
     })
   }))
@@ -39,7 +39,7 @@ fn explanation(round: Round, verdict: Verdict) -> Text {
     + "{phrases.observation_text(trees, seen)}."
 }
 
-fn lookalikes(round: Round, all: [Lookalike]) {
+fn lookalikes(round: Round, all: [Lookalike], columns: Int) {
   if all.is_empty() {
     return ui.text("Your observations ruled out every other species.")
   }
@@ -53,7 +53,7 @@ fn lookalikes(round: Round, all: [Lookalike]) {
     groups.get_or_insert(each.separator, []).push(each.species)
   }
 
-  width = phrases.widest(all.map(each => round.guide.species[each.species].name()))
+  width = phrases.name_column(all.map(each => round.guide.species[each.species].name()), columns)
   for separator, species in groups {
     ui.column(() => {
       advice(round, separator)
@@ -94,7 +94,7 @@ fn advice(round: Round, separator: Separator) {
 fn lookalike_row(trees: Guide, at: Size, separator: Separator, width: Size) {
   species = trees.species[at]
   ui.row(gap: 2, padding: (2, 0), () => {
-    ui.label(species.name(), width: :fixed(width))
+    ui.text(species.name(), width: :fixed(width))
     if separator is :this_season(seen) | :other_season(seen) {
       ui.text(phrases.cell_text(species.cells[seen.feature]), style: faint, width: :fill)
     }

@@ -14,10 +14,10 @@ pub fn show(edit app: App) {
 
   title_bar(app)
   if app.is_guide_open {
-    guide_view.show(edit app)
+    ui.with_size((columns, _) => guide_view.show(edit app, columns))
     if ui.is_pressed(:escape) { app.is_guide_open = false }
   } else if app.verdict is some(verdict) {
-    verdict_view.show(app.round, verdict)
+    ui.with_size((columns, _) => verdict_view.show(app.round, verdict, columns))
 
     // This isn't Enter, so that pressing that once too often can't skip the verdict.
     if ui.is_pressed(:char('n'), help: "next tree") { app.next_tree() }
