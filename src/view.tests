@@ -282,3 +282,8 @@ test "each screen shows its forms, however long the names are" (
   )
   expect screen_after(app, keys, (columns, 24)).contains(form)
 }
+
+test "the offer to name a species goes when the line is changed" {
+  change = each("\x1b", "\x1bash", "\x7f")
+  expect not screen_after(app_with(beech, :winter), "bee\r{change}").contains("Press Enter again")
+}
