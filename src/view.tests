@@ -287,3 +287,18 @@ test "the offer to name a species goes when the line is changed" {
   change = each("\x1b", "\x1bash", "\x7f")
   expect not screen_after(app_with(beech, :winter), "bee\r{change}").contains("Press Enter again")
 }
+
+type Presses = List<u8> where it.size <= 8
+
+test "Enter names whichever species the screen offers" (presses: Presses) {
+  keys = ["bee\r", "sess\r", "\x1b", "\x7f", "\x15", "h", "elm", "\t\t", "\x1b[D"]
+  typed = "bee\r" + presses.map(press => keys[press % keys.size]).join("")
+  app = app_with(beech, :winter)
+  offer = words_after(app, typed).cut_text("Press Enter again to name it ").1 else return
+
+  var answered = copy app, session = ui.Session.new((80, 24))
+  session.send_keys("{typed}\r", uses_alt: false)
+  _ = render(edit session, edit answered)
+  verdict = answered.verdict else panic("Enter named nothing")
+  expect offer.starts_with("{app.round.guide.species[verdict.named].name()}.")
+}
