@@ -24,7 +24,7 @@ pub fn show(edit app: App) {
   ui.column(
     height: :fixed(3),
     padding: (2, 0),
-    () => ui.styled_text(reply_runs(app.round, app.reply)),
+    () => ui.styled_text(reply_runs(app.round, app.reply, app.typed)),
   )
   ui.panel("Inspect a feature, or name the tree", padding: (1, 0), () => {
     if ui.text_input("request", edit app.typed, placeholder: "type here, then press Enter") {
@@ -56,7 +56,7 @@ fn notes(round: Round, columns: Int) {
   })
 }
 
-fn reply_runs(round: Round, reply: Reply) -> List<Run> {
+fn reply_runs(round: Round, reply: Reply, line: Str) -> List<Run> {
   trees = round.guide
   match reply {
     :welcome => [
@@ -82,7 +82,10 @@ fn reply_runs(round: Round, reply: Reply) -> List<Run> {
         ),
       ]
     }
-    :confirm(at) => [run("Press Enter again to name it {trees.species[at].name()}.", caution)]
+    :confirm(at) => {
+      name = trees.species[at].name()
+      if line == name { [run("Press Enter again to name it {name}.", caution)] } else { [] }
+    }
     :ambiguous(topics) => {
       var choices = topics.first_items(max_choices).map(topic => "{topic.title(trees)}")
       if topics.size > max_choices { choices.push("another") }
