@@ -206,6 +206,7 @@ test "each kind of mistake is refused" {
     ("tree,bark,\nAsh,a,b", Mistake.no_name(3)),
     ("tree,bark\n--,a", Mistake.no_name(1)),
     ("tree,bark\nBark,a", Mistake.name_taken("Bark")),
+    ("tree,bark,buds / Bark\nAsh,a,b", Mistake.name_taken("Bark")),
     ("tree,bark\n(season),all", Mistake.unknown_row("(season)")),
     ("tree,bark\n(tip),a\n(tip),b", Mistake.repeated_row("(tip)")),
     ("tree,bark\n(seasons),wintr", Mistake.unknown_season("wintr")),

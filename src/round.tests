@@ -47,6 +47,14 @@ test "trees of one species vary" {
   expect barks == Set.of(["smooth", "ridged"])
 }
 
+test "every form of a species comes up, however many it has" {
+  forms = List.filled_by(each(1..=6), at => "form {at}")
+  trees = Frozen.of(guide_csv.read("tree,bark\nAsh,{forms.join("/")}"))
+  var rng = random.new(0)
+  grown = List.filled_by(100, _ => Round.new(trees, :winter, 0, edit rng).forms[0] else "")
+  expect Set.of(grown) == Set.of(forms)
+}
+
 fn seen(feature: Size, form: Str) -> Observation { Observation { feature, form } }
 
 test "a name with every lookalike excluded is an identification" {

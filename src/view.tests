@@ -1,5 +1,5 @@
 // A Session runs the view with no terminal.
-import ./guide { Guide, Species }
+import ./guide { Guide, Season, Species }
 import ./guide_csv
 import ./round { Observation, Outcome }
 import ./wording
@@ -86,6 +86,7 @@ fn words_after(take app: App, keys: Str) -> Text {
 test "each verdict is explained" {
   (hidden, keys, expected) = each(
     (beech, "buds\rbeech\r\r", "Identified! It was Beech. Your observations ruled out every other"),
+    (english_oak, "sessile oak\r", "a guess. It was English oak, but nothing that you can see"),
     (beech, "bark\rash\r", "Not this time. It was Beech, not Ash."),
     (beech, "buds\rash\r", "You had already ruled out Ash (black) when you saw buds: pointed."),
     (
@@ -301,4 +302,81 @@ test "Enter names whichever species the screen offers" (presses: Presses) {
   _ = render(edit session, edit answered)
   verdict = answered.verdict else panic("Enter named nothing")
   expect offer.starts_with("{app.round.guide.species[verdict.named].name()}.")
+}
+
+// Returns a quiz on the built-in table, after a look at each of these features.
+fn after_looks(seed: u16, looks: [u8]) -> App {
+  var app = App.new(Frozen.of(guide_csv.read(guide_csv.built_in)), none, seed)
+  for look in looks {
+    app.typed = app.round.guide.features[look % app.round.guide.features.size].name()
+    app.submit()
+  }
+
+  app
+}
+
+// Returns what each row has inside the panel at this position from the left, without empty rows.
+fn panel_rows(screen: Str, panel: Size) -> List<Text> {
+  screen.lines()
+    .filter_map(line => line.split_text("│").get(2 * panel + 1).map(inside => wording.tidy(inside)))
+    .filter(row => not row.is_empty())
+}
+
+test "the notes have each look beside its own feature, and say what's in season" (
+  seed: u16,
+  looks: [u8; 3],
+) {
+  app = after_looks(seed, looks)
+  season = app.round.season
+  rows = panel_rows(screen_after(app, ""), 0)
+  for at, feature in app.round.guide.features {
+    note = match app.round.observations.filter(seen => seen.feature == at) {
+      [seen] => seen.form else "no data for this tree"
+      else => if feature.seasons.has(season) { "?" } else { "not in {season.name}" }
+    }
+
+    expect rows[at] == "{feature.name()} {note}"
+  }
+}
+
+test "a feature's page lists just the species that can have each form" (
+  seed: u16,
+  looks: [u8; 3],
+  choice: u8,
+) {
+  var app = after_looks(seed, looks)
+  trees = app.round.guide
+  at = choice % trees.features.size
+  app.guide_page = at
+
+  var listed = Map<Text, List<Text>>()
+  for species in trees.species {
+    forms: List<Text> = match species.cells[at] {
+      :missing => ["no data, so could be any"]
+      :one_of(forms) => forms.map(form => {
+        is_seen = app.round.observations.has(Observation { feature: at, form })
+        if is_seen { "{form} (your tree)" } else { form }
+      })
+    }
+
+    for form in forms { listed.get_or_insert(form, []).push(species.name()) }
+  }
+
+  rows = panel_rows(screen_after(app, "\t", (240, 32)), 1)
+  expect rows[1..].sorted() == listed.map((form, names) => "{form}: {names.join(", ")}").sorted()
+  when = rows[0].cut('.').0
+  seasons = Season.all.filter(season => when == "Seen all year" or when.contains(season.name))
+  expect seasons == trees.features[at].seasons
+}
+
+test "each species' page has its own row of the table" {
+  var app = after_looks(0, [])
+  trees = app.round.guide
+  at = each(0..trees.species.size)
+  app.guide_page = trees.features.size + at
+  rows = panel_rows(screen_after(app, "\t", (120, 32)), 1)
+  for feature, cell in trees.species[at].cells {
+    forms = if cell is :one_of(known) { known.join(" or ") } else { "no data" }
+    expect rows[feature] == "{trees.features[feature].name()} {forms}"
+  }
 }
