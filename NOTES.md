@@ -5,6 +5,9 @@
 - **Is a right name on too little evidence accepted?** We accept it, but call it a guess, and score it apart from an identification.
 - **Can a season hide a feature on some species only?** Not here. A feature's seasons hold for the whole table, so an evergreen's leaves would be hidden in winter like any others. The built-in trees all drop their leaves.
 - **Does a comma separate forms?** We say no, since `long, pointed` is one form. So `smooth, scaly` is one form too, and smooth bark would rule that species out. The same goes for a semicolon or a line break. The field guide's page shows how it was read. The alternative is to refuse every comma in a form.
+- **Should forms that are nearly alike count as one?** We go by the spelling, so `double toothed`, `double-toothed` and `double-toothed.` rule each other out. Every `/` and `or` splits, too, so `pale or dark grey` has a form `pale`, and `1/2 inch` and `more or less smooth` are two forms each. The alternative is a row that lists each feature's allowed forms, so that any other is refused.
+- **Which other words mean missing data?** Just those under "Other rules". So `not known`, `missing`, `null`, `n/k` and `#REF!` are read as forms, and can rule a species out. `missing` may be a real form, as of an end bud. A row of allowed forms would settle this too.
+- **May a look say that there's no data for this tree?** It does, and that's a clue, since the guide lists the species without data. In the built-in table a look at the fruit gives Wild cherry away, though a name on that alone counts as a guess. The alternative is to show a form drawn from the other species, which may be untrue of this one.
 
 ## Rules that must always hold
 1. A species is ruled out only by something that I saw and that it can't have. Missing data never rules it out.
@@ -32,4 +35,4 @@
 - The best first look is the one in season that leaves the fewest species on average. A tie goes to the earlier column.
 - A long name wraps, so that the forms beside it keep half of the room.
 - The score isn't saved.
-- The exit code is 1 for a table or a terminal that can't be used, 2 for a wrong command line, and 130 after Ctrl-C.
+- The exit code is 1 for a table or a terminal that can't be used, 2 for a wrong command line, 101 if `--print-table` can't write its output, and 130 after Ctrl-C.

@@ -28,9 +28,9 @@ A table has a column for each feature and a row for each species:
     Ash,smooth / ridged,sooty black
     Rowan / Mountain ash,smooth,?
 
-- A `/` or the word `or` separates the forms that a species can have. In a heading or a species' name, it gives other names that can be typed.
+- A `/` or the word `or` separates the forms that a species can have. In a heading or a species' name, it gives other names that can be typed. A comma doesn't separate forms, so write `smooth / scaly / ridged`.
 - `?` or an empty cell is missing data, which never rules a species out.
-- Forms are compared as they're spelled, apart from case and extra spaces. A feature's page in the field guide shows any that were spelled in two ways.
+- Forms are compared as they're spelled, apart from case, extra spaces and invisible characters. A feature's page in the field guide shows any that were spelled in two ways.
 - The `(seasons)` and `(tip)` rows are optional. List a feature's seasons one by one, and not as a range. A feature with no seasons can be seen all year.
 
 ## What's proved
@@ -61,13 +61,14 @@ That doesn't cover a new way to ask about the tree, or a screen that compares a 
 - A species' row adds that species, with each cell under its own feature. A row of the wrong width is refused, unless it's empty.
 - A table is accepted only if it was read to its end, and no row was found to have a mistake.
 
-These take the CSV parser, tidying a cell, splitting it into parts and the list of words for missing data as they are. A reader that refused every table, or took every cell as missing, would also meet them, so it's tests that show that a good table is read in full.
+These take the CSV parser, tidying a cell, splitting it into parts, dropping its punctuation and the list of words for missing data as they are. Telling a species' row from the others is only tested. A reader that refused every table, or took every cell as missing, would also meet them, so it's tests that show that a good table is read in full.
 
 ## What's only tested
 - **From a table's text to the verdict.** Generated tables are written in varied spellings and layouts, and rounds on them are compared with a plain model. That covers the seasons row too.
-- **Refusals.** Each kind of mistake is tried, and slips in a species' row of a generated table have to be reported at their line.
+- **Refusals.** Each kind of mistake is tried, and slips in a species' row of a generated table have to be reported at their line, as does a mislabelled or repeated row about the features.
+- **How a cell is written.** Invisible characters change nothing, punctuation doesn't turn missing data into a form, and a list with `or` in it gives just its forms or is refused, in each of the styles that are tried.
 - **That the screens don't give the tree away.** The same keys are pressed for trees that differ only in what wasn't inspected, in every season, and the text, styles and cursor have to match.
-- **What the screens show,** including every lookalike under its observation, and each count of the score under its own name.
+- **What the screens show,** including every lookalike under its observation, each count of the score under its own name, and the notes and the field guide's pages against the table. Forms have to stay in view beside long names, from 40 columns up.
 - Understanding what you type, the averages and the counts in the review, that trees are drawn evenly, and the command line.
 - The built program is played on a real terminal, including on a table of 2,000 species.
 
