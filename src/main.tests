@@ -3,6 +3,7 @@ import sockets { FakeSignals }
 import system { FakeDisk, FakeEnv, FakeLog, FakeStdin, FakeStdout }
 import unix { FakeTerminal }
 import extra/tui
+import ./wording
 
 with Env = FakeEnv.new(),
   Fs, Disk = FakeDisk.new(),
@@ -103,4 +104,36 @@ test "a wrong command line is refused" {
   Env.arguments =
     each("--season monsoon", "--seed x", "--print-table a.csv").words().map(word => "{word}")
   expect main() == 2
+}
+
+// Types the keys into a quiz on this table, and returns the words that were left on the screen.
+fn play(table_text: Str, options: Str, keys: Str) -> Text {
+  run_as_written()
+  Fs.files["mine.csv"] = copy table_text.bytes
+  Env.arguments = "mine.csv {options}".words().map(word => "{word}")
+  Stdin.after(1s, keys)
+  Stdin.after(2s, "\x11")
+  expect main() == 0
+  wording.tidy(last_screen().replace("│", " "))
+}
+
+// Returns what's said of a table that has to be refused before the quiz starts.
+fn refusal(table_text: Str) -> Text {
+  use_table(table_text)
+  Stdin.after(1s, "\x11")
+  expect main() == 1 and Stdout.out.is_empty()
+  [line] = Log.lines else panic("a refusal is one line")
+  line.strip_prefix("ask-tree: in the table, ") else panic("it wasn't about the table")
+}
+
+fn ash_and_elm(elm_bark: Str) -> Text { "species,bark\nAsh,smooth\nElm,{elm_bark}\n" }
+
+test "missing data in plain words doesn't rule a species out" {
+  trees = ash_and_elm(each("not known", "Not recorded.", "(not known)"))
+  screen = play(trees, "--seed 7", "bark\rElm\r")
+  expect screen.contains("Identified!") and screen.contains("either name is accepted")
+}
+
+test "missing data in plain words is refused beside a form" {
+  expect refusal(ash_and_elm("smooth / not known")).starts_with("line 3: ")
 }
