@@ -56,11 +56,12 @@ test "a blank or a question mark is missing data" {
 
 test "the usual ways to say that data is missing aren't taken as forms" {
   expect cell_of(each("-", "—", "N/A", "NA", "No data", "unknown")) == :missing
-  expect cell_of("none") == :one_of(["none"])
+  expect cell_of("none") == :one_of(["none"]) and cell_of("missing") == :one_of(["missing"])
 }
 
 const ways_to_say_missing: [Str] = [
   "?", "-", "--", "–", "—", "N/A", "n / a", "#N/A", "n.a.", "NA", "No data", "Unknown",
+  "Not known", "not recorded",
 ]
 
 test "missing data is still missing beside a stray slash" {
@@ -94,11 +95,18 @@ fn some_marks(edit rng: Rng) -> Text {
 test "punctuation never turns missing data into a form, or a form into missing data" (seed: Int) {
   var rng = random.new(seed)
   (start, middle, end) = (some_marks(edit rng), some_marks(edit rng), some_marks(edit rng))
-  for word in ["", "unknown", "N{middle}A", "no {middle}data"] {
+  for word in [
+    "",
+    "unknown",
+    "N{middle}A",
+    "no {middle}data",
+    "not {middle}known",
+    "Not {middle}recorded",
+  ] {
     expect read_cell("{start}{word}{end}") == :missing
   }
 
-  for word in ["unknown", "n/a", "no data"] {
+  for word in ["unknown", "n/a", "no data", "not known", "not recorded"] {
     for (open, close) in [(" / ", ""), (" or ", ""), (", ", ""), ("; ", ""), (" (", ")")] {
       expect read_cell("smooth{open}{start}{word}{end}{close}") fails :doubtful_form(_)
     }
@@ -117,6 +125,7 @@ test "punctuation never turns missing data into a form, or a form into missing d
 test "a form may contain a word for missing data" {
   expect cell_of("green/a few long points/blue-grey/narrow")
     == :one_of(["green", "a few long points", "blue-grey", "narrow"])
+  expect cell_of("not hairy/not known to peel") == :one_of(["not hairy", "not known to peel"])
 }
 
 test "and/or separates forms" {

@@ -14,6 +14,10 @@ const feature_names: [Str] = ["bark", "leaf edge", "buds"]
 const species_names: [Str] = ["Ash", "Beech", "Elm", "Père David's maple", "Yew"]
 const form_names: [Str] = ["pale grey", "café", "none"]
 
+const ways_to_say_missing: [Str] = [
+  "", " ", "?", "-", "N/A", "Unknown", " no  data", "not known", "(Not recorded)",
+]
+
 // Each bit is a form or a season. With none set, the data is missing, or it's seen all year.
 type FormBits = Int where 0 <= it < 8
 type SeasonBits = Int where 0 <= it < 16
@@ -40,9 +44,7 @@ fn Plan.cannot_have(self, species: Int, feature: Int, form: Text?) -> Bool {
 fn one_of(choices: [Str], edit rng: Rng) -> Text { choices[rng.below(choices.size)] }
 
 fn write_cell(take forms: List<Text>, edit rng: Rng) -> Text {
-  if forms.is_empty() {
-    return one_of(["", " ", "?", "-", "N/A", "Unknown", " no  data"], edit rng)
-  }
+  if forms.is_empty() { return one_of(ways_to_say_missing, edit rng) }
 
   rng.shuffle(edit forms)
   text = forms.join(one_of(["/", " / ", " or ", " OR "], edit rng))
