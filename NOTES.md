@@ -6,7 +6,6 @@
 - **Can a season hide a feature on some species only?** Not here. A feature's seasons hold for the whole table, so an evergreen's leaves would be hidden in winter like any others. The built-in trees all drop their leaves.
 - **Does a comma separate forms?** We say no, since `long, pointed` is one form. So `smooth, scaly` is one form too, and smooth bark would rule that species out. The same goes for a semicolon or a line break. The field guide's page shows how it was read. The alternative is to refuse every comma in a form.
 - **Should forms that are nearly alike count as one?** We go by the spelling, so `double toothed`, `double-toothed` and `double-toothed.` rule each other out. Every `/` and `or` splits, too, so `pale or dark grey` has a form `pale`, and `1/2 inch` and `more or less smooth` are two forms each. The alternative is a row that lists each feature's allowed forms, so that any other is refused.
-- **Which other words mean missing data?** Just those under "Other rules". So `not known`, `missing`, `null`, `n/k` and `#REF!` are read as forms, and can rule a species out. `missing` may be a real form, as of an end bud. A row of allowed forms would settle this too.
 - **May a look say that there's no data for this tree?** It does, and that's a clue, since the guide lists the species without data. In the built-in table a look at the fruit gives Wild cherry away, though a name on that alone counts as a guess. The alternative is to show a form drawn from the other species, which may be untrue of this one.
 
 ## Rules that must always hold
@@ -21,7 +20,7 @@
 ## Other rules
 - The species, the season and each varying form are drawn evenly, and afresh for each tree, so a species can come up twice running.
 - Where the table has no data for the hidden tree's feature, the look says so, and rules nothing out.
-- `n/a`, `unknown` and `no data` also mean missing data, however they're punctuated, and so does punctuation alone, such as a dash, `...` or `*`. `none` and symbols such as `+` are ordinary forms. A cell is refused if it has missing data or a `?` beside a form, as in `smooth / unknown` or `smooth (n/a)`.
+- `n/a`, `unknown`, `not known`, `not recorded` and `no data` also mean missing data, however they're punctuated, and so does punctuation alone, such as a dash, `...` or `*`. `missing`, `none` and symbols such as `+` are ordinary forms. A cell is refused if it has missing data or a `?` beside a form, as in `smooth / unknown` or `smooth (n/a)`.
 - Characters that can't be seen, such as a zero-width space or a soft hyphen, are dropped from the table and ignored in a typed line.
 - `and/or` separates forms as `or` does. A list that can't be split for sure is refused: one with both `or` and a comma or a semicolon, one that starts with `either`, one that's split inside brackets, and one with a stray `or`, `and` or comma beside a `/`.
 - Seasons are listed one by one, between spaces, commas, `;`, `/`, `&` or `+`. Any other mark is refused, so a range such as `spring-autumn` is.

@@ -8,7 +8,7 @@ pub const built_in: Str = embed "trees.csv"
 
 // Taken as a form, any of these would let missing data rule a species out. They're written as
 // `bare` leaves them, so the first is also "?" or a dash, and the second is "n/a".
-const words_for_missing = ["", "na", "nodata", "unknown"]
+const words_for_missing = ["", "na", "nodata", "notknown", "notrecorded", "unknown"]
 
 pub type Mistake =
   | not_utf8
