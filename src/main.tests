@@ -137,3 +137,12 @@ test "missing data in plain words doesn't rule a species out" {
 test "missing data in plain words is refused beside a form" {
   expect refusal(ash_and_elm("smooth / not known")).starts_with("line 3: ")
 }
+
+test "a name or a heading isn't cut inside its brackets" {
+  trees = "species,leaf (upper/lower side)\nOak (English or pedunculate) / Common oak,hairless\n"
+  (keys, expected) = each(
+    ("leaf\r", "leaf (upper/lower side) hairless"),
+    ("leaf\rCommon oak\r", "It was Oak (English or pedunculate)."),
+  )
+  expect play(trees, "", keys).contains(expected)
+}
