@@ -178,6 +178,38 @@ test "a list is read as just its forms, or else it's refused" (joints: Joints) {
   expect found == :one_of(copy forms[..=chosen.size])
 }
 
+// Returns a remark in round brackets, which has choices in it and may hold other remarks.
+fn some_remark(depth: Size, edit rng: Rng) -> Text {
+  words = List.filled_by(1 + rng.below(3), _ => {
+    if depth > 0 and rng.below(3) == 0 { some_remark(depth - 1, edit rng) } else { "côté" }
+  })
+
+  "({words.join(plain_joints[rng.below(plain_joints.size)])})"
+}
+
+test "a species or a feature has just the names that were written, each one whole" (seed: Int) {
+  var rng = random.new(seed)
+
+  // A bracket that has no partner doesn't hold anything together.
+  unpaired = each("", " (", ")")
+  names = List.filled_by(1 + rng.below(3), at => {
+    var name = "name {at}"
+    for _ in 0..rng.below(4) {
+      name.add(match rng.below(3) {
+        0 => unpaired
+        1 => " more"
+        else => " {some_remark(2, edit rng)}"
+      })
+    }
+
+    name
+  })
+
+  cell = names.join(plain_joints[rng.below(plain_joints.size)])
+  expect read("tree,bark\n{cell},smooth").species[0].names == names
+  expect read("tree,{cell}\nAsh,smooth").features[0].names == names
+}
+
 test "an accent is the same however it's encoded" {
   expect cell_of("Cafe\u{301} au lait") == cell_of("caf\u{e9} au lait")
 }
