@@ -25,6 +25,7 @@
 - `and/or` separates forms as `or` does. A list that can't be split for sure is refused: one with both `or` and a comma or a semicolon, one that starts with `either`, one that's split inside brackets, and one with a stray `or`, `and` or comma beside a `/`.
 - Seasons are listed one by one, between spaces, commas, `;`, `/`, `&` or `+`. Any other mark is refused, so a range such as `spring-autumn` is.
 - A row that begins with `seasons` or `tip` without its round brackets is refused, and so is a second copy of the headings.
+- In a name or a heading, pairs of round brackets may be nested, and a bracket with no partner doesn't stop a `/` or an `or` from separating names.
 - No two features or species may share a name, ignoring case and punctuation.
 - A tree is named once. Part of a species' name only fills in the rest, and needs a second Enter.
 - A name may be typed in a sentence. One that fits two names, as `is it a tulip tree?` fits Tulip and Tulip tree, is ambiguous.

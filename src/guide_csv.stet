@@ -124,7 +124,7 @@ fn Draft.add_row(edit self, row: [Text]) {
     @features == old @features
       and @species.last() is some(added)
       and @species == old @species + [added]
-      and added.names == alternatives(row[0])
+      and added.names == split_names(row[0])
       and every at, cell in added.cells { cell == read_cell(row[at + 1]) }
   } else {
     @species == old @species
@@ -179,7 +179,7 @@ fn Draft.describe_features(edit self, label: Str, cells: [Text]) {
 
 // The learner types features and species on the same line, so no two of them may share a name.
 fn Draft.take_names(edit self, cell: Str, column: Size) -> Names {
-  names = Names.of(alternatives(cell)) else fail Mistake.no_name(column)
+  names = Names.of(split_names(cell)) else fail Mistake.no_name(column)
   for name in names {
     key = wording.key_words(name)
     if key.is_empty() { fail Mistake.no_name(column) }
@@ -190,13 +190,40 @@ fn Draft.take_names(edit self, cell: Str, column: Size) -> Names {
 }
 
 // Splits "smooth / scaly" or "smooth or scaly" into its parts.
-fn alternatives(cell: Str) -> List<Text> {
-  cell
-    .replace(" and/or ", "/")
-    .replace(" or ", "/")
-    .split('/')
-    .map(part => wording.tidy(part))
-    .filter(part => not part.is_empty())
+fn alternatives(cell: Str) -> List<Text> { tidy_lines(one_per_line(cell)) }
+
+// The same, but nothing is split inside a pair of round brackets, as in "leaf (upper/lower side)".
+fn split_names(cell: Str) -> List<Text> {
+  var text = "", done = 0
+  for (start, end) in outer_brackets(cell) {
+    text.add(one_per_line(cell[done..start]) + cell[start..end])
+    done = end
+  }
+
+  tidy_lines(text + one_per_line(cell[done..]))
+}
+
+// Returns where each pair of round brackets starts and ends, apart from those inside another pair.
+fn outer_brackets(text: Str) -> List<(Size, Size)> {
+  var open = List<Size>(), pairs = List<(Size, Size)>()
+  for at, byte in text.bytes {
+    if byte == '(' { open.push(at) }
+    if byte == ')' and open.pop() is some(start) {
+      while pairs.last() is some((inner, _)) and inner > start { _ = pairs.pop() }
+      pairs.push((start, at + 1))
+    }
+  }
+
+  pairs
+}
+
+// Puts a line break wherever the text separates alternatives. A tidied cell has none of its own.
+fn one_per_line(text: Str) -> Text {
+  text.replace(" and/or ", "\n").replace(" or ", "\n").replace("/", "\n")
+}
+
+fn tidy_lines(text: Str) -> List<Text> {
+  text.split('\n').map(line => wording.tidy(line)).filter(line => not line.is_empty())
 }
 
 // Other marks aren't skipped, since "spring-autumn" may include the summer, and "winter?" is a
