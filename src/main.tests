@@ -146,3 +146,26 @@ test "a name or a heading isn't cut inside its brackets" {
   )
   expect play(trees, "", keys).contains(expected)
 }
+
+test "a list that's written with commas, semicolons or lines is refused" {
+  bark = each(`"smooth, scaly"`, "smooth; scaly", `"long, pointed / round"`, "\"smooth\nscaly\"")
+  message = refusal(ash_and_elm(bark))
+  expect message.starts_with("line 3: ")
+  expect message.ends_with("Put / between forms, or reword a single one")
+}
+
+test "a list that's written with a slash doesn't rule out a species that fits" {
+  screen = play(ash_and_elm("smooth / scaly"), "--seed 7", "bark\rElm\r")
+  expect screen.contains("Identified!") and screen.contains("either name is accepted")
+}
+
+test "a name and a tip may have commas and semicolons" {
+  trees = """
+    species,bark
+    (tip),"Look, then touch; be gentle."
+    "Oak, English",ridged
+    """
+  (keys, expected) =
+    each(("bark\r", "Look, then touch; be gentle."), ("oak english\r", "It was Oak, English."))
+  expect play(trees, "", keys).contains(expected)
+}
