@@ -146,6 +146,11 @@ test "a list that can't be split for sure is refused" {
 }
 
 const plain_joints: [Str] = ["/", " / ", " or ", " and/or "]
+
+// Commas, semicolons and line breaks, as several keyboards and programs write them.
+const list_marks: [Str] = [",", ";", "，", "、", "；", "،", "؛", "\u{37e}"]
+const line_breaks: [Str] = ["\n", "\r\n", "\r", "\u{b}", "\u{c}", "\u{85}", "\u{2028}", "\u{2029}"]
+
 const other_joints: [Str] = [", or ", "; or ", ", and/or ", " and / or ", "/or ", ", / ", " or or "]
 
 type ListStyle = plain | either | commas | semicolons | aside
@@ -153,7 +158,7 @@ type Joints = List<u8> where 1 <= it.size <= 3
 
 test "a list is read as just its forms, or else it's refused" (joints: Joints) {
   forms: List<Text> = ["smooth", "pale grey (when young)", "orange", "black and white"]
-  all_joints = plain_joints + other_joints
+  all_joints = plain_joints + other_joints + list_marks + line_breaks
   chosen = joints.map(joint => all_joints[joint % all_joints.size])
   style = each(ListStyle.all)
   var cell = if style == :either { "either smooth" } else { "smooth" }
@@ -167,15 +172,45 @@ test "a list is read as just its forms, or else it's refused" (joints: Joints) {
     })
   }
 
-  // With no "or", a comma may be inside a form, as in "long, pointed / round".
-  if style is :commas | :semicolons and not chosen[chosen.size - 1].contains("or") { return }
-
-  found = read_cell(cell) catch _ {
+  trees = read("tree,bark\nAsh,\"{cell}\"") catch _ {
     expect style != :plain or not chosen.all(joint => plain_joints.has(joint))
     return
   }
 
-  expect found == :one_of(copy forms[..=chosen.size])
+  expect trees.species[0].cells[0] == :one_of(copy forms[..=chosen.size])
+}
+
+type Gap = Int where 0 <= it <= 9
+
+test "a line break is refused inside a form, and means nothing around one" (gaps: List<Gap>) {
+  // The gaps are before each word, and after the last. Just two of them are inside a form.
+  words = ["pale", "grey", "or", "smooth", "/", "scaly", "and/or", "ridged", "below", ""]
+  line_break = each(line_breaks) + each("", " ", "\u{200b}")
+  var cell = ""
+  for at, word in words {
+    cell.add((if gaps.has(at) { line_break } else { " " }) + word)
+  }
+
+  text = "tree,bark\nAsh,\"{cell}\""
+  if gaps.has(1) or gaps.has(8) {
+    expect refusal(text).ends_with("Put / between forms, or reword a single one")
+  } else {
+    expect read(text).species[0].cells[0]
+      == :one_of(["pale grey", "smooth", "scaly", "ridged below"])
+  }
+}
+
+test "names, headings, tips and seasons may have commas, semicolons and line breaks" {
+  (mark, shown) = each((", ", ", "), ("; ", "; "), ("\n", " "))
+  trees = read("""
+    tree,"bark{mark}low",buds
+    (seasons),"autumn{mark}winter",
+    (tip),"Look{mark}touch",
+    "Oak{mark}English",ridged,round
+    """)
+  expect trees.features[0]
+    == Feature { names: ["bark{shown}low"], seasons: [:autumn, :winter], tip: "Look{shown}touch" }
+  expect trees.species[0].names == ["Oak{shown}English"]
 }
 
 // Returns a remark in round brackets, which has choices in it and may hold other remarks.
