@@ -4,7 +4,6 @@
 - **Is "indistinguishable" about two species, or about the tree in front of her?** We chose the tree. Where two species overlap in a feature that varies, the other name is accepted if this tree shows a form that both can have, and refused if it shows one that the other can't.
 - **Is a right name on too little evidence accepted?** We accept it, but call it a guess, and score it apart from an identification.
 - **Can a season hide a feature on some species only?** Not here. A feature's seasons hold for the whole table, so an evergreen's leaves would be hidden in winter like any others. The built-in trees all drop their leaves.
-- **Does a comma separate forms?** We say no, since `long, pointed` is one form. So `smooth, scaly` is one form too, and smooth bark would rule that species out. The same goes for a semicolon or a line break. The field guide's page shows how it was read. The alternative is to refuse every comma in a form.
 - **Should forms that are nearly alike count as one?** We go by the spelling, so `double toothed`, `double-toothed` and `double-toothed.` rule each other out. Every `/` and `or` splits, too, so `pale or dark grey` has a form `pale`, and `1/2 inch` and `more or less smooth` are two forms each. The alternative is a row that lists each feature's allowed forms, so that any other is refused.
 - **May a look say that there's no data for this tree?** It does, and that's a clue, since the guide lists the species without data. In the built-in table a look at the fruit gives Wild cherry away, though a name on that alone counts as a guess. The alternative is to show a form drawn from the other species, which may be untrue of this one.
 
@@ -22,7 +21,8 @@
 - Where the table has no data for the hidden tree's feature, the look says so, and rules nothing out.
 - `n/a`, `unknown`, `not known`, `not recorded` and `no data` also mean missing data, however they're punctuated, and so does punctuation alone, such as a dash, `...` or `*`. `missing`, `none` and symbols such as `+` are ordinary forms. A cell is refused if it has missing data or a `?` beside a form, as in `smooth / unknown` or `smooth (n/a)`.
 - Characters that can't be seen, such as a zero-width space or a soft hyphen, are dropped from the table and ignored in a typed line.
-- `and/or` separates forms as `or` does. A list that can't be split for sure is refused: one with both `or` and a comma or a semicolon, one that starts with `either`, one that's split inside brackets, and one with a stray `or`, `and` or comma beside a `/`.
+- `and/or` separates forms as `or` does. A list that can't be split for sure is refused: one that starts with `either`, one that's split inside brackets, and one with a stray `or` or `and` beside a `/`.
+- A comma or a semicolon is refused anywhere in a form, as in `smooth,` or `1,5 cm`, and so are those of East Asian and Arabic keyboards. A line break is allowed around a form, such as after a `/`, and inside the words for missing data.
 - Seasons are listed one by one, between spaces, commas, `;`, `/`, `&` or `+`. Any other mark is refused, so a range such as `spring-autumn` is.
 - A row that begins with `seasons` or `tip` without its round brackets is refused, and so is a second copy of the headings.
 - In a name or a heading, pairs of round brackets may be nested, and a bracket with no partner doesn't stop a `/` or an `or` from separating names.

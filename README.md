@@ -28,7 +28,8 @@ A table has a column for each feature and a row for each species:
     Ash,smooth / ridged,sooty black
     Rowan / Mountain ash,smooth,?
 
-- A `/` or the word `or` separates the forms that a species can have. In a heading or a species' name, it gives other names that can be typed, unless it's inside a pair of round brackets, as in `leaf (upper/lower side)`. A comma doesn't separate forms, so write `smooth / scaly / ridged`.
+- A `/` or the word `or` separates the forms that a species can have. In a heading or a species' name, it gives other names that can be typed, unless it's inside a pair of round brackets, as in `leaf (upper/lower side)`.
+- A form with a comma, a semicolon or a line break between its words is refused, so write `smooth / scaly` or `long and pointed`. Names, headings, tips and seasons may have them.
 - `?` or an empty cell is missing data, which never rules a species out.
 - Forms are compared as they're spelled, apart from case, extra spaces and invisible characters. A feature's page in the field guide shows any that were spelled in two ways.
 - The `(seasons)` and `(tip)` rows are optional. List a feature's seasons one by one, and not as a range. A feature with no seasons can be seen all year.

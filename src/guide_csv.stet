@@ -24,6 +24,7 @@ pub type Mistake =
   | unknown_season(Text)
   | doubtful_form(Text)
   | unclear_list(Text)
+  | joined_forms(Text)
 
 pub data BadTable { line: Size, mistake: Mistake }
 
@@ -44,6 +45,8 @@ pub fn BadTable.message(self) -> Text {
     :doubtful_form(cell) =>
       "\"{cell}\" mixes forms with missing data. For missing data, write ? alone"
     :unclear_list(cell) => "it isn't clear which forms \"{cell}\" lists. Put just a / between them"
+    :joined_forms(cell) => "\"{cell}\" has a comma, a semicolon or a line break inside a form. "
+      + "Put / between forms, or reword a single one"
   }
 
   "line {@line}: {reason}"
@@ -96,9 +99,7 @@ pub fn read(text: Str) -> Guide {
   while next_row(edit reader) {
     invariant Draft.add_row.calls.size == next_row.calls.size
 
-    draft.add_row(reader.row.map(cell => wording.tidy(cell))) catch mistake {
-      fail BadTable { line: reader.line, mistake }
-    }
+    draft.add_row(reader.row) catch mistake { fail BadTable { line: reader.line, mistake } }
   }
 
   if draft.species.is_empty() { fail BadTable { line: reader.line, mistake: :no_species } }
@@ -115,34 +116,39 @@ fn next_row(edit reader: csv.Reader) -> Bool {
   }
 }
 
+// The cells are as they were written, since tidying would hide a line break inside a form.
 fn Draft.add_row(edit self, row: [Text]) {
-  spec is_in_body = not (old @features).is_empty() and not row.all(cell => cell.is_empty())
+  spec is_in_body = not (old @features).is_empty() and not is_blank(row)
   claim if is_in_body and row.size != (old @features).size + 1 { fails :wrong_width(_, _) }
 
   // A species' row adds that species, with each cell under its own feature. No other row adds one.
-  claim if succeeds and is_in_body and not row[0].starts_with("(") {
+  claim if succeeds and is_in_body and not wording.tidy(row[0]).starts_with("(") {
     @features == old @features
       and @species.last() is some(added)
       and @species == old @species + [added]
-      and added.names == split_names(row[0])
+      and added.names == split_names(wording.tidy(row[0]))
       and every at, cell in added.cells { cell == read_cell(row[at + 1]) }
   } else {
     @species == old @species
   }
 
   // A spreadsheet saves an empty row as a line of commas.
-  if row.all(cell => cell.is_empty()) { return }
-  if @features.is_empty() { return @add_features(row) }
+  if is_blank(row) { return }
+  if @features.is_empty() { return @add_features(row.map(cell => wording.tidy(cell))) }
 
   width = @features.size + 1
   if row.size != width { fail Mistake.wrong_width(row.size, width) }
-  if row[0].starts_with("(") { return @describe_features(unicode.lower(row[0]), row[1..]) }
-  if is_label(row[0]) { fail Mistake.no_brackets(row[0]) }
+
+  first = wording.tidy(row[0])
+  if first.starts_with("(") { return @describe_features(unicode.lower(first), row[1..]) }
+  if is_label(first) { fail Mistake.no_brackets(first) }
   if @is_headings(row) { fail Mistake.repeated_row("heading") }
 
-  names = @take_names(row[0], column: 1)
+  names = @take_names(first, column: 1)
   @species.push(Species { names, cells: row[1..].map(cell => read_cell(cell)) })
 }
+
+fn is_blank(row: [Text]) -> Bool { row.all(cell => wording.tidy(cell).is_empty()) }
 
 // Whether the cell was meant to begin a (seasons) or a (tip) row.
 fn is_label(cell: Str) -> Bool {
@@ -151,7 +157,7 @@ fn is_label(cell: Str) -> Bool {
 
 fn Draft.is_headings(self, row: [Text]) -> Bool {
   for at, heading in @headings {
-    if not unicode.equals_no_case(row[at], heading) { return false }
+    if not unicode.equals_no_case(wording.tidy(row[at]), heading) { return false }
   }
 
   true
@@ -171,8 +177,10 @@ fn Draft.add_features(edit self, headings: [Text]) {
 fn Draft.describe_features(edit self, label: Str, cells: [Text]) {
   if not @labels.add(label) { fail Mistake.repeated_row(label) }
   match label {
-    "(seasons)" => for at, cell in cells { @features[at].seasons = read_seasons(cell) }
-    "(tip)" => for at, cell in cells { @features[at].tip = cell }
+    "(seasons)" => for at, cell in cells {
+      @features[at].seasons = read_seasons(wording.tidy(cell))
+    }
+    "(tip)" => for at, cell in cells { @features[at].tip = wording.tidy(cell) }
     else => fail Mistake.unknown_row(label)
   }
 }
@@ -259,29 +267,42 @@ fn read_cell(cell: Str) -> Cell {
 
   // A species that's "smooth?" or "smooth / unknown" may have any form, or just that one.
   if parts.any(part => part.contains("?") or means_missing(part)) or has_missing_word(parts) {
-    fail Mistake.doubtful_form(cell)
+    fail Mistake.doubtful_form(wording.tidy(cell))
   }
 
-  if not is_clear_list(text, parts) { fail Mistake.unclear_list(cell) }
+  // "long, pointed" may be one form, and "smooth, scaly" is two.
+  if parts.any(part => list_marks.any(mark => part.contains(mark))) or breaks_a_form(cell, parts) {
+    fail Mistake.joined_forms(wording.tidy(cell))
+  }
+
+  if not is_clear_list(parts) { fail Mistake.unclear_list(wording.tidy(cell)) }
 
   var forms = List<Text>()
   for form in parts { forms.push_unique(form) }
   if Forms.of(forms) is some(known) { :one_of(known) } else { :missing }
 }
 
-const around_words = ascii_set(" ,;/()[]")
+// Commas and semicolons, including those of East Asian and Arabic keyboards.
+const list_marks = [",", ";", "，", "、", "；", "،", "؛"]
+
+// Whether a line break is inside one of the cell's parts, so that a / there would give other parts.
+fn breaks_a_form(cell: Str, parts: [Text]) -> Bool {
+  lines =
+    unicode.split_where(cell, char => char is '\n'..='\r' | '\u{85}' | '\u{2028}' | '\u{2029}')
+  lines.size > 1 and alternatives(folded(lines.join(" / "))) != parts
+}
+
+const around_words = ascii_set(" ()[]")
 
 fn has_or(text: Str) -> Bool { text.split_in(around_words).any(word => word == "or") }
 
 // Whether each part is a whole form, with none of the list's own wording left in it.
-fn is_clear_list(text: Str, parts: [Text]) -> Bool {
-  // "long, pointed or round" may be two forms, and "smooth, scaly or ridged" is three.
-  if has_or(text) and (text.contains(",") or text.contains(";")) { return false }
+fn is_clear_list(parts: [Text]) -> Bool {
   if parts.any(part => has_or(part)) { return false }
 
   parts.size <= 1 or parts.all(part => {
     not part.starts_with("either ")
-      and not [" and", ",", ";"].any(ending => part.ends_with(ending))
+      and not part.ends_with(" and")
       and part.count("(") == part.count(")")
       and part.count("[") == part.count("]")
   })
@@ -297,8 +318,8 @@ spec fn is_data(cell: Cell) -> Bool {
   }
 }
 
-// Returns the cell as forms are compared, with one case and one way to write an accent.
-fn folded(cell: Str) -> Text { unicode.nfc(unicode.lower(cell)) }
+// Returns the cell as forms are compared: tidied, with one case and one way to write an accent.
+fn folded(cell: Str) -> Text { unicode.nfc(unicode.lower(wording.tidy(cell))) }
 
 fn means_missing(text: Str) -> Bool {
   letters = bare(text)

@@ -116,6 +116,8 @@ test "punctuation never turns missing data into a form, or a form into missing d
     cell = "{start}{form}{end}"
     if cell.contains("?") {
       expect read_cell(cell) fails :doubtful_form(_)
+    } else if commas_and_semicolons.any(mark => cell.contains(mark)) {
+      expect read_cell(cell) fails :joined_forms(_)
     } else {
       expect read_cell(cell) == :one_of([folded(cell)])
     }
@@ -134,8 +136,6 @@ test "and/or separates forms" {
 
 test "a list that can't be split for sure is refused" {
   cell = each(
-    "smooth, scaly or ridged",
-    "smooth, or scaly",
     "either smooth or scaly",
     "smooth (or scaly)",
     "smooth (grey/brown)",
@@ -145,10 +145,17 @@ test "a list that can't be split for sure is refused" {
     == "line 2: it isn't clear which forms \"{cell}\" lists. Put just a / between them"
 }
 
+test "a form with a comma or a semicolon is refused, however it might be meant" {
+  cell = each("smooth, scaly or ridged", "smooth, or scaly", "long, pointed", "smooth;", "1,5 cm")
+  expect refusal("tree,bark\nAsh,\"{cell}\"")
+    == "line 2: \"{cell}\" has a comma, a semicolon or a line break inside a form. "
+      + "Put / between forms, or reword a single one"
+}
+
 const plain_joints: [Str] = ["/", " / ", " or ", " and/or "]
 
-// Commas, semicolons and line breaks, as several keyboards and programs write them.
-const list_marks: [Str] = [",", ";", "，", "、", "；", "،", "؛", "\u{37e}"]
+// These are as several keyboards and programs write them.
+const commas_and_semicolons: [Str] = [",", ";", "，", "、", "；", "،", "؛", "\u{37e}"]
 const line_breaks: [Str] = ["\n", "\r\n", "\r", "\u{b}", "\u{c}", "\u{85}", "\u{2028}", "\u{2029}"]
 
 const other_joints: [Str] = [", or ", "; or ", ", and/or ", " and / or ", "/or ", ", / ", " or or "]
@@ -158,7 +165,7 @@ type Joints = List<u8> where 1 <= it.size <= 3
 
 test "a list is read as just its forms, or else it's refused" (joints: Joints) {
   forms: List<Text> = ["smooth", "pale grey (when young)", "orange", "black and white"]
-  all_joints = plain_joints + other_joints + list_marks + line_breaks
+  all_joints = plain_joints + other_joints + commas_and_semicolons + line_breaks
   chosen = joints.map(joint => all_joints[joint % all_joints.size])
   style = each(ListStyle.all)
   var cell = if style == :either { "either smooth" } else { "smooth" }
@@ -167,7 +174,7 @@ test "a list is read as just its forms, or else it's refused" (joints: Joints) {
     cell.add(match style {
       :commas if not is_last => ", {forms[at + 1]}"
       :semicolons if not is_last => "; {forms[at + 1]}"
-      :aside if is_last => " ({joint.trim_start()}{forms[at + 1]})"
+      :aside if is_last => " ({joint.trim_prefix(" ")}{forms[at + 1]})"
       else => "{joint}{forms[at + 1]}"
     })
   }

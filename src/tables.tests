@@ -47,9 +47,9 @@ fn write_cell(take forms: List<Text>, edit rng: Rng) -> Text {
   if forms.is_empty() { return one_of(ways_to_say_missing, edit rng) }
 
   rng.shuffle(edit forms)
-  text = forms.join(one_of(["/", " / ", " or ", " OR "], edit rng))
-  respaced = text.replace(" ", one_of(["  ", "\n", "\u{a0}"], edit rng))
-  one_of([text, text.upper_ascii(), text.replace("é", "e\u{301}"), " {respaced} "], edit rng)
+  text = forms.join(one_of(["/", " / ", " or ", " OR ", " /\n", "\nor\n"], edit rng))
+  respaced = text.replace(" ", one_of(["  ", "\u{a0}"], edit rng))
+  one_of([text, text.upper_ascii(), text.replace("é", "e\u{301}"), " {respaced}\n"], edit rng)
 }
 
 fn write_seasons(bits: SeasonBits, edit rng: Rng) -> Text {
@@ -184,6 +184,7 @@ type Slip =
   | unknown_row
   | doubt
   | mixed_cell
+  | joined_forms
   | stray_quote
 
 // Makes the slip in a species' row, and returns what it should be called.
@@ -216,6 +217,11 @@ fn make_slip(edit row: List<Text>, slip: Slip, feature: Column) -> Mistake {
     :mixed_cell => {
       row[feature + 1] = "grey or NA"
       :doubtful_form("grey or NA")
+    }
+    :joined_forms => {
+      (written, shown) = [("a, b", "a, b"), ("a;\nb", "a; b"), ("a\nb", "a b")][feature]
+      row[feature + 1] = written
+      :joined_forms(shown)
     }
     :stray_quote => {
       row = ["Fir", "6\" long", "b", "c"]
