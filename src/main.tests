@@ -169,3 +169,57 @@ test "a name and a tip may have commas and semicolons" {
     each(("bark\r", "Look, then touch; be gentle."), ("oak english\r", "It was Oak, English."))
   expect play(trees, "", keys).contains(expected)
 }
+
+fn with_wych_elm(leaf_edge: Str) -> Text {
+  guide_csv.built_in
+    + "Wych elm,ridged,alternate,hairy,?,oval,{leaf_edge},short,downy,purple tufts,?\n"
+}
+
+test "a second spelling of a form is refused in a copy of the built-in table" {
+  message = refusal(with_wych_elm("double toothed"))
+  expect message.starts_with("line 21: ")
+  expect ["double toothed", "leaf edge", "double-toothed"].all(text => message.contains(text))
+}
+
+test "with the form spelled as it's listed, the species isn't ruled out" {
+  trees = with_wych_elm("double-toothed")
+  screen = play(trees, "--season summer --seed 4", "leaf edge\rWych elm\r")
+  expect screen.contains("It was Silver birch, not Wych elm.")
+  expect screen.cut_text("5 lookalikes weren't ruled out.").1 is some(lookalikes)
+    and lookalikes.contains("Wych elm")
+}
+
+const bark_forms = "(forms),Smooth or scaly / pale grey / dark grey\n"
+
+test "a form that isn't listed is refused at its own line, though the list comes later" {
+  (bark, form) = each(("#REF!", "#ref!"), ("TBD", "tbd"), ("pale or dark grey", "pale"))
+  expect refusal(ash_and_elm(bark) + bark_forms)
+    == "line 3: \"{form}\" isn't one of the forms of bark: smooth / scaly / pale grey / dark grey. "
+      + "A new form goes in the (forms) row"
+}
+
+test "listed forms and missing data are accepted, and a form that no species has isn't shown" {
+  trees = ash_and_elm(each("SCALY", "?", "")) + bark_forms
+  _ = play(trees, "--seed 7", each("bark\r", "\t", "\t\x1b[B", "\t\x1b[F", "bark\rElm\r", "Ash\r"))
+  expect last_screen().contains("smooth") or last_screen().contains("Elm")
+  expect not last_screen().contains("grey")
+}
+
+fn with_smooth_bark(rows: Str) -> Text {
+  "species,bark,buds\n{rows}\nAsh,smooth,black\nElm,smooth,anything at all\n"
+}
+
+test "a feature with no listed forms isn't checked" {
+  expect play(with_smooth_bark("(forms),smooth,"), "", "\t\x1b[F").contains("buds anything at all")
+}
+
+test "a forms row is refused without its brackets, or a second time" {
+  (rows, message) = each(
+    (
+      "forms,smooth,",
+      `line 2: "forms" should be written (seasons), (tip) or (forms), in round brackets`,
+    ),
+    ("(forms),smooth,\n(forms),smooth,", "line 3: there's already a (forms) row"),
+  )
+  expect refusal(with_smooth_bark(rows)) == message
+}
