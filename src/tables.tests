@@ -28,9 +28,11 @@ data Plan { seasons: [SeasonBits; 3], rows: Rows, spelling: u16 }
 
 fn has_bit(bits: Int, at: Int) -> Bool { ((bits >> at) & 1) == 1 }
 
-fn Plan.forms(self, species: Int, feature: Int) -> List<Text> {
-  [0, 1, 2].filter(at => has_bit(@rows[species][feature], at)).map(at => "{form_names[at]}")
+fn forms_in(bits: FormBits) -> List<Text> {
+  [0, 1, 2].filter(at => has_bit(bits, at)).map(at => "{form_names[at]}")
 }
+
+fn Plan.forms(self, species: Int, feature: Int) -> List<Text> { forms_in(@rows[species][feature]) }
 
 fn Plan.is_in_season(self, feature: Int, season: Season) -> Bool {
   @seasons[feature] == 0 or has_bit(@seasons[feature], Int(season))
@@ -255,11 +257,14 @@ test "a row about the features is never read as a species, or as the headings" (
 ) {
   var rng = random.new(seed), rows = plan.cells()
   label = one_of(["", "[", "*", "#", "("], edit rng)
-    + one_of(["seasons", "Season", "TIP", "tips"], edit rng)
+    + one_of(["seasons", "Season", "TIP", "tips", "forms", "Forms"], edit rng)
     + one_of(["", "]", ":", "*"], edit rng)
   (row, at): (List<Text>, Int) = match rng.below(3) {
     0 => ([label, "winter", "all", "spring"], 1 + rng.below(rows.size))
-    1 => ([one_of([label, "(seasons)", "(tip)"], edit rng), "winter", "all", "spring"], 0)
+    1 => (
+      [one_of([label, "(seasons)", "(tip)", "(forms)"], edit rng), "winter", "all", "spring"],
+      0,
+    )
     else =>
       (rows[0].map(cell => one_of([cell, cell.upper_ascii()], edit rng)), 1 + rng.below(rows.size))
   }
@@ -272,4 +277,54 @@ test "a row about the features is never read as a species, or as the headings" (
   }
 
   panic("it was accepted")
+}
+
+// Returns the plan's rows, with a (forms) row anywhere below the headings.
+fn Plan.cells_with_forms(self, listed: [FormBits; 3], seed: u16) -> List<List<Text>> {
+  var rng = random.new(seed), rows = @cells()
+  var row: List<Text> = [one_of(["(forms)", " (Forms)"], edit rng)]
+  for bits in listed { row.push(write_cell(forms_in(bits), edit rng)) }
+  rows.insert(1 + rng.below(rows.size), row)
+  rows
+}
+
+test "a table is refused just when a species has a form that isn't listed" (
+  plan: Plan,
+  listed: [FormBits; 3],
+  seed: u16,
+) {
+  rows = plan.cells_with_forms(listed, seed)
+  (text, lines) = write_csv(rows, plan.spelling)
+  for species, cells in plan.rows {
+    feature =
+      [0, 1, 2].find_where(at => listed[at] != 0 and (cells[at] & ~listed[at]) != 0) else continue
+    at = rows.find_where(row => row[0] == species_names[species]) else panic("it has a row")
+    _ = guide_csv.read(text) catch e {
+      expect e.line == lines[at]
+      expect forms_in(cells[feature] & ~listed[feature]).any(form => {
+        e.message().contains("\"{form}\" isn't one of the forms of {feature_names[feature]}: ")
+      })
+
+      expect forms_in(listed[feature]).all(form => e.message().count(form) == 1)
+      return
+    }
+
+    panic("it was accepted")
+  }
+
+  expect guide_csv.read(text) succeeds
+}
+
+test "a table whose forms are all listed is the same guide as it is without the list" (
+  plan: Plan,
+  unused: [FormBits; 3],
+  seed: u16,
+) {
+  var listed = unused
+  for cells in plan.rows {
+    for at, bits in cells { listed[at] |= bits }
+  }
+
+  expect guide_csv.read(write_csv(plan.cells_with_forms(listed, seed), plan.spelling).0)
+    == guide_csv.read(write_csv(plan.cells(), plan.spelling).0)
 }
