@@ -4,7 +4,6 @@
 - **Is "indistinguishable" about two species, or about the tree in front of her?** We chose the tree. Where two species overlap in a feature that varies, the other name is accepted if this tree shows a form that both can have, and refused if it shows one that the other can't.
 - **Is a right name on too little evidence accepted?** We accept it, but call it a guess, and score it apart from an identification.
 - **Can a season hide a feature on some species only?** Not here. A feature's seasons hold for the whole table, so an evergreen's leaves would be hidden in winter like any others. The built-in trees all drop their leaves.
-- **Should forms that are nearly alike count as one?** We go by the spelling, so `double toothed`, `double-toothed` and `double-toothed.` rule each other out. Every `/` and `or` splits, too, so `pale or dark grey` has a form `pale`, and `1/2 inch` and `more or less smooth` are two forms each. The alternative is a row that lists each feature's allowed forms, so that any other is refused.
 - **May a look say that there's no data for this tree?** It does, and that's a clue, since the guide lists the species without data. In the built-in table a look at the fruit gives Wild cherry away, though a name on that alone counts as a guess. The alternative is to show a form drawn from the other species, which may be untrue of this one.
 
 ## Rules that must always hold
@@ -15,6 +14,8 @@
 5. When I name the tree, I'm shown every lookalike that I didn't exclude, with an observation that really would separate it. If there's one that I could have made this season, I'm given that.
 6. Until I name the tree, the screen tells me nothing about it but what I inspected.
 7. A table that can't be understood is refused, with the place of the mistake.
+8. Where my table lists a feature's forms, no other form ever reaches the quiz.
+9. A table that's accepted with its `(forms)` row plays just as it does without it.
 
 ## Other rules
 - The species, the season and each varying form are drawn evenly, and afresh for each tree, so a species can come up twice running.
@@ -24,7 +25,8 @@
 - `and/or` separates forms as `or` does. A list that can't be split for sure is refused: one that starts with `either`, one that's split inside brackets, and one with a stray `or` or `and` beside a `/`.
 - A comma or a semicolon is refused anywhere in a form, as in `smooth,` or `1,5 cm`, and so are those of East Asian and Arabic keyboards. A line break is allowed around a form, such as after a `/`, and inside the words for missing data.
 - Seasons are listed one by one, between spaces, commas, `;`, `/`, `&` or `+`. Any other mark is refused, so a range such as `spring-autumn` is.
-- A row that begins with `seasons` or `tip` without its round brackets is refused, and so is a second copy of the headings.
+- A row that begins with `seasons`, `tip` or `forms` without its round brackets is refused, and so is a second copy of any of those rows or of the headings.
+- A form that isn't listed is reported in lower case, at its species' line. Only one mistake is reported, and a species above the `(forms)` row is checked when that row is reached.
 - In a name or a heading, pairs of round brackets may be nested, and a bracket with no partner doesn't stop a `/` or an `or` from separating names.
 - No two features or species may share a name, ignoring case and punctuation.
 - A tree is named once. Part of a species' name only fills in the rest, and needs a second Enter.

@@ -25,6 +25,7 @@ A table has a column for each feature and a row for each species:
     species,bark / trunk,buds
     (seasons),all,autumn winter
     (tip),Look at chest height.,
+    (forms),smooth / ridged / scaly,sooty black / plump and green
     Ash,smooth / ridged,sooty black
     Rowan / Mountain ash,smooth,?
 
@@ -32,7 +33,8 @@ A table has a column for each feature and a row for each species:
 - A form with a comma, a semicolon or a line break between its words is refused, so write `smooth / scaly` or `long and pointed`. Names, headings, tips and seasons may have them.
 - `?` or an empty cell is missing data, which never rules a species out.
 - Forms are compared as they're spelled, apart from case, extra spaces and invisible characters. A feature's page in the field guide shows any that were spelled in two ways.
-- The `(seasons)` and `(tip)` rows are optional. List a feature's seasons one by one, and not as a range. A feature with no seasons can be seen all year.
+- The `(forms)` row lists the forms that each feature may have, written as in a species' cell. A species with any other form is refused, so add a new form there first. Missing data is always allowed, and an empty cell or a `?` in this row leaves its feature unchecked. A listed form that no species has is never shown.
+- The `(seasons)`, `(tip)` and `(forms)` rows are optional, and can be anywhere below the headings. List a feature's seasons one by one, and not as a range. A feature with no seasons can be seen all year.
 
 ## What's proved
 The proofs are about calls that return, so they don't rule out a panic.

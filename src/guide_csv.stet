@@ -25,6 +25,7 @@ pub type Mistake =
   | doubtful_form(Text)
   | unclear_list(Text)
   | joined_forms(Text)
+  | unlisted_form(form: Text, feature: Text, allowed: List<Text>)
 
 pub data BadTable { line: Size, mistake: Mistake }
 
@@ -38,8 +39,9 @@ pub fn BadTable.message(self) -> Text {
       "this row has {found.with_noun("cell", "cells")}, but the first row has {expected}"
     :no_name(column) => "column {column} needs a name"
     :name_taken(name) => "\"{name}\" is already the name of a feature or a species"
-    :unknown_row(label) => "\"{label}\" isn't (seasons) or (tip)"
-    :no_brackets(label) => "\"{label}\" should be written (seasons) or (tip), in round brackets"
+    :unknown_row(label) => "\"{label}\" isn't (seasons), (tip) or (forms)"
+    :no_brackets(label) =>
+      "\"{label}\" should be written (seasons), (tip) or (forms), in round brackets"
     :repeated_row(label) => "there's already a {label} row"
     :unknown_season(word) => "\"{word}\" isn't spring, summer, autumn, winter or all"
     :doubtful_form(cell) =>
@@ -47,6 +49,9 @@ pub fn BadTable.message(self) -> Text {
     :unclear_list(cell) => "it isn't clear which forms \"{cell}\" lists. Put just a / between them"
     :joined_forms(cell) => "\"{cell}\" has a comma, a semicolon or a line break inside a form. "
       + "Put / between forms, or reword a single one"
+    :unlisted_form(form, feature, allowed) =>
+      "\"{form}\" isn't one of the forms of {feature}: {allowed.join(" / ")}. "
+        + "A new form goes in the (forms) row"
   }
 
   "line {@line}: {reason}"
@@ -57,6 +62,8 @@ type Draft {
   headings: List<Text> = [],
   features: List<Feature> = [],
   species: List<Species> = [],
+  lines: List<Size> = [],         // where each species' row starts
+  allowed: List<Set<Text>> = [],  // the (forms) row, in which an empty set allows any form
   taken: Set<List<Text>> = Set(),
   labels: Set<Text> = Set(),
 }
@@ -99,7 +106,9 @@ pub fn read(text: Str) -> Guide {
   while next_row(edit reader) {
     invariant Draft.add_row.calls.size == next_row.calls.size
 
-    draft.add_row(reader.row) catch mistake { fail BadTable { line: reader.line, mistake } }
+    draft.add_row(reader.row, reader.line) catch Mistake(mistake) {
+      fail BadTable { line: reader.line, mistake }
+    }
   }
 
   if draft.species.is_empty() { fail BadTable { line: reader.line, mistake: :no_species } }
@@ -117,7 +126,7 @@ fn next_row(edit reader: csv.Reader) -> Bool {
 }
 
 // The cells are as they were written, since tidying would hide a line break inside a form.
-fn Draft.add_row(edit self, row: [Text]) {
+fn Draft.add_row(edit self, row: [Text], line: Size) {
   spec is_in_body = not (old @features).is_empty() and not is_blank(row)
   claim if is_in_body and row.size != (old @features).size + 1 { fails :wrong_width(_, _) }
 
@@ -145,14 +154,17 @@ fn Draft.add_row(edit self, row: [Text]) {
   if @is_headings(row) { fail Mistake.repeated_row("heading") }
 
   names = @take_names(first, column: 1)
-  @species.push(Species { names, cells: row[1..].map(cell => read_cell(cell)) })
+  species = Species { names, cells: row[1..].map(cell => read_cell(cell)) }
+  check_forms(species, line, @features, @allowed)
+  @species.push(species)
+  @lines.push(line)
 }
 
 fn is_blank(row: [Text]) -> Bool { row.all(cell => wording.tidy(cell).is_empty()) }
 
-// Whether the cell was meant to begin a (seasons) or a (tip) row.
+// Whether the cell was meant to begin a (seasons), (tip) or (forms) row.
 fn is_label(cell: Str) -> Bool {
-  wording.key_words(cell) is [word] and word is "season" | "seasons" | "tip" | "tips"
+  wording.key_words(cell) is [word] and word is "season" | "seasons" | "tip" | "tips" | "forms"
 }
 
 fn Draft.is_headings(self, row: [Text]) -> Bool {
@@ -181,7 +193,25 @@ fn Draft.describe_features(edit self, label: Str, cells: [Text]) {
       @features[at].seasons = read_seasons(wording.tidy(cell))
     }
     "(tip)" => for at, cell in cells { @features[at].tip = wording.tidy(cell) }
+    "(forms)" => @list_forms(cells)
     else => fail Mistake.unknown_row(label)
+  }
+}
+
+// The row may come after some of the species, which are checked now.
+fn Draft.list_forms(edit self, cells: [Text]) {
+  allowed =
+    cells.map(cell => if read_cell(cell) is :one_of(forms) { Set.of(forms) } else { Set<Text>() })
+  for at, species in @species { check_forms(species, @lines[at], @features, allowed) }
+  @allowed = allowed
+}
+
+fn check_forms(species: Species, line: Size, features: [Feature], allowed: [Set<Text>]) {
+  for at, listed in allowed {
+    if listed.is_empty() { continue }
+    :one_of(forms) = species.cells[at] else continue
+    form = forms.first_where(each => not listed.has(each)) else continue
+    fail BadTable { line, mistake: :unlisted_form(form, features[at].name(), listed.keys()) }
   }
 }
 

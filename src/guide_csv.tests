@@ -268,7 +268,7 @@ test "a spreadsheet's export is read" {
 
 test "a row that isn't a species isn't taken for one" {
   expect refusal("tree,buds\nSeasons,winter\nAsh,black")
-    == `line 2: "Seasons" should be written (seasons) or (tip), in round brackets`
+    == `line 2: "Seasons" should be written (seasons), (tip) or (forms), in round brackets`
   expect refusal("tree,buds\nAsh,black\ntree,buds\nElm,round")
     == "line 3: there's already a heading row"
 }
@@ -295,6 +295,10 @@ test "each kind of mistake is refused" {
     ("tree,bark\n(seasons),wintr", Mistake.unknown_season("wintr")),
     ("tree,bark\n(seasons),?", Mistake.unknown_season("?")),
     ("tree,bark\nAsh,smooth / ?", Mistake.doubtful_form("smooth / ?")),
+    ("tree,bark\n(forms),a / ?", Mistake.doubtful_form("a / ?")),
+    ("tree,bark\n(forms),\"a\nb\"", Mistake.joined_forms("a b")),
+    ("tree,bark\n(forms),\nAsh,a\n(Forms),a", Mistake.repeated_row("(forms)")),
+    ("tree,bark\n(forms),a / b\nAsh,b / c", Mistake.unlisted_form("c", "bark", ["a", "b"])),
   )
   _ = read(text) catch e {
     expect e.mistake == expected
@@ -305,7 +309,20 @@ test "each kind of mistake is refused" {
 }
 
 test "any text is read or refused, without a panic" (pieces: List<u8>, noise: Text) {
-  parts = [",", "\n", "\"", "/", "?", "(seasons)", "(tip)", "winter", "Ash", "é", noise[..]]
+  parts = [
+    ",",
+    "\n",
+    "\"",
+    "/",
+    "?",
+    "(seasons)",
+    "(tip)",
+    "(forms)",
+    "winter",
+    "Ash",
+    "é",
+    noise[..],
+  ]
   _ = refusal("tree,bark\n" + pieces.map(piece => parts[piece % parts.size]).join(""))
   _ = refusal(noise)
 }
@@ -321,4 +338,14 @@ test "any bytes are read or refused, without a panic" (contents: List<u8>) {
 test "the built-in table is read" {
   trees = read(built_in)
   expect trees.species.size == 16 and trees.features.size == 10
+}
+
+test "the built-in table lists the forms of every feature, and that changes none of its trees" {
+  trees = read(built_in)
+  expect read(built_in.lines().filter(line => not line.starts_with("(forms)")).join("\n")) == trees
+  for at, feature in trees.features {
+    cells = List.filled_by(trees.features.size, each => if each == at { "slip" } else { "?" })
+    expect refusal("{built_in}Yew,{cells.join(",")}")
+      .starts_with("line 21: \"slip\" isn't one of the forms of {feature.name()}: ")
+  }
 }
