@@ -227,8 +227,8 @@ fn Draft.take_names(edit self, cell: Str, column: Size) -> Names {
   names
 }
 
-// Splits "smooth / scaly" or "smooth or scaly" into its parts.
-fn alternatives(cell: Str) -> List<Text> { tidy_lines(one_per_line(cell)) }
+// Splits a tidied cell, such as "smooth / scaly" or "smooth or scaly", into its parts.
+fn alternatives(cell: Str) -> List<Text> { trimmed_lines(one_per_line(cell)) }
 
 // The same, but nothing is split inside a pair of round brackets, as in "leaf (upper/lower side)".
 fn split_names(cell: Str) -> List<Text> {
@@ -238,7 +238,7 @@ fn split_names(cell: Str) -> List<Text> {
     done = end
   }
 
-  tidy_lines(text + one_per_line(cell[done..]))
+  trimmed_lines(text + one_per_line(cell[done..]))
 }
 
 // Returns where each pair of round brackets starts and ends, apart from those inside another pair.
@@ -260,8 +260,8 @@ fn one_per_line(text: Str) -> Text {
   text.replace(" and/or ", "\n").replace(" or ", "\n").replace("/", "\n")
 }
 
-fn tidy_lines(text: Str) -> List<Text> {
-  text.split('\n').map(line => wording.tidy(line)).filter(line => not line.is_empty())
+fn trimmed_lines(text: Str) -> List<Text> {
+  text.split('\n').map(line => "{line.trim()}").filter(line => not line.is_empty())
 }
 
 // Other marks aren't skipped, since "spring-autumn" may include the summer, and "winter?" is a
@@ -301,19 +301,19 @@ fn read_cell(cell: Str) -> Cell {
   }
 
   // "long, pointed" may be one form, and "smooth, scaly" is two.
-  if parts.any(part => list_marks.any(mark => part.contains(mark))) or breaks_a_form(cell, parts) {
+  if parts.any(part => part.chars.any(char => is_list_mark(char))) or breaks_a_form(cell, parts) {
     fail Mistake.joined_forms(wording.tidy(cell))
   }
 
   if not is_clear_list(parts) { fail Mistake.unclear_list(wording.tidy(cell)) }
 
-  var forms = List<Text>()
-  for form in parts { forms.push_unique(form) }
+  // Most cells have one form, but a cell of the (forms) row may have thousands.
+  forms = if parts.size > 1 { Set.of(parts).into_list() } else { parts }
   if Forms.of(forms) is some(known) { :one_of(known) } else { :missing }
 }
 
 // Commas and semicolons, including those of East Asian and Arabic keyboards.
-const list_marks = [",", ";", "，", "、", "；", "،", "؛"]
+fn is_list_mark(char: Char) -> Bool { char is ',' | ';' | '，' | '、' | '；' | '،' | '؛' }
 
 // Whether a line break is inside one of the cell's parts, so that a / there would give other parts.
 fn breaks_a_form(cell: Str, parts: [Text]) -> Bool {
