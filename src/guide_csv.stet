@@ -70,6 +70,19 @@ type Draft {
   claim every each in @species { each.cells.size == @features.size }
   claim @species.is_empty() or not @features.is_empty()
   claim is_sound(@features, @species)
+  claim @lines.size == @species.size
+
+  // The harm: a form that the table doesn't list reaches the quiz, whichever row came first.
+  claim every each in @species { is_listed(each, @allowed) }
+
+// Whether each of the species' forms is allowed. Missing data has none, so it always is.
+spec fn is_listed(species: Species, allowed: [Set<Text>]) -> Bool {
+  every at, listed in allowed {
+    if not listed.is_empty() and species.cells.get(at) is some(:one_of(forms)) {
+      every form in forms { listed.has(form) }
+    }
+  }
+}
 
 // Every feature can be seen at some time, and no missing data has been taken as a form.
 spec fn is_sound(features: [Feature], species: [Species]) -> Bool {
@@ -141,6 +154,15 @@ fn Draft.add_row(edit self, row: [Text], line: Size) {
     @species == old @species
   }
 
+  // The (forms) row lists the forms in its cells, and changes no feature. No other row lists any.
+  claim if succeeds and is_in_body and is_forms_label(wording.tidy(row[0])) {
+    @features == old @features
+      and @allowed.size == @features.size
+      and every at, listed in @allowed { lists_just(listed, read_cell(row[at + 1])) }
+  } else {
+    identical(@allowed, old @allowed)
+  }
+
   // A spreadsheet saves an empty row as a line of commas.
   if is_blank(row) { return }
   if @features.is_empty() { return @add_features(row.map(cell => wording.tidy(cell))) }
@@ -165,6 +187,10 @@ fn is_blank(row: [Text]) -> Bool { row.all(cell => wording.tidy(cell).is_empty()
 // Whether the cell was meant to begin a (seasons), (tip) or (forms) row.
 fn is_label(cell: Str) -> Bool {
   wording.key_words(cell) is [word] and word is "season" | "seasons" | "tip" | "tips" | "forms"
+}
+
+spec fn is_forms_label(cell: Str) -> Bool {
+  cell.starts_with("(") and unicode.lower(cell) == "(forms)"
 }
 
 fn Draft.is_headings(self, row: [Text]) -> Bool {
@@ -200,13 +226,28 @@ fn Draft.describe_features(edit self, label: Str, cells: [Text]) {
 
 // The row may come after some of the species, which are checked now.
 fn Draft.list_forms(edit self, cells: [Text]) {
-  allowed =
-    cells.map(cell => if read_cell(cell) is :one_of(forms) { Set.of(forms) } else { Set<Text>() })
+  allowed = cells.map(cell => read_cell(cell)).map(cell => form_set(cell))
   for at, species in @species { check_forms(species, @lines[at], @features, allowed) }
   @allowed = allowed
 }
 
+fn form_set(cell: Cell) -> Set<Text> {
+  claim lists_just(result, cell)
+
+  if cell is :one_of(forms) { Set.of(forms) } else { Set() }
+}
+
+spec fn lists_just(listed: Set<Text>, cell: Cell) -> Bool {
+  match cell {
+    :missing => listed.is_empty()
+    :one_of(forms) => (every form in forms { listed.has(form) })
+      and every form in listed { forms.has(form) }
+  }
+}
+
 fn check_forms(species: Species, line: Size, features: [Feature], allowed: [Set<Text>]) {
+  claim succeeds == is_listed(species, allowed)
+
   for at, listed in allowed {
     if listed.is_empty() { continue }
     :one_of(forms) = species.cells[at] else continue
@@ -338,12 +379,15 @@ fn is_clear_list(parts: [Text]) -> Bool {
   })
 }
 
-// The harm: missing data or a doubt that's taken as a form, and so rules species out.
+// The harm: missing data, a doubt or a list that's taken as a form, and so rules species out.
 spec fn is_data(cell: Cell) -> Bool {
   match cell {
     :missing => true
     :one_of(forms) => every form in forms {
-      not form.is_empty() and not form.contains("?") and not words_for_missing.has(bare(form))
+      not form.is_empty()
+        and not form.contains("?")
+        and not words_for_missing.has(bare(form))
+        and not form.chars.any(char => char is ',' | ';')
     }
   }
 }
