@@ -203,6 +203,10 @@ test "notes that don't fit scroll" {
   expect screen_after(app, "\x1b[6~", (60, 12)).contains("buds")
 }
 
+test "the typed line is in view from seven rows up" {
+  expect screen_after(app_with(beech, :winter), "roots", (80, each(7..=24))).contains("roots")
+}
+
 // Returns the verdict's paragraphs, each as its words.
 fn paragraphs(screen: Str) -> List<Text> {
   screen.lines()

@@ -47,7 +47,7 @@ fn large_table() -> Text {
     text.add("\nkind {species},{cells.join(",")}")
   }
 
-  text
+  text + "\n(forms)" + ",form 0 / form 1".repeat(50)
 }
 
 fn main() {
