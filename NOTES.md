@@ -1,10 +1,8 @@
 # Notes
 
 ## Open questions
-- **Is "indistinguishable" about two species, or about the tree in front of her?** We chose the tree. Where two species overlap in a feature that varies, the other name is accepted if this tree shows a form that both can have, and refused if it shows one that the other can't.
-- **Is a right name on too little evidence accepted?** We accept it, but call it a guess, and score it apart from an identification.
-- **Can a season hide a feature on some species only?** Not here. A feature's seasons hold for the whole table, so an evergreen's leaves would be hidden in winter like any others. The built-in trees all drop their leaves.
-- **May a look say that there's no data for this tree?** It does, and that's a clue, since the guide lists the species without data. In the built-in table a look at the fruit gives Wild cherry away, though a name on that alone counts as a guess. The alternative is to show a form drawn from the other species, which may be untrue of this one.
+- **Should the separator be taken from the headings alone?** It's guessed from the first rows, and a comma or a semicolon in a heading can mislead the guess, as README.md says. The `(forms)` row can put that guess right, so such a table may be read well with the row and misread without it. That's the one known exception to rule 9.
+- **Should a row called `form` be refused, as `forms` is?** It isn't, since only `forms` was asked for, so it's read as a species.
 
 ## Rules that must always hold
 1. A species is ruled out only by something that I saw and that it can't have. Missing data never rules it out.
@@ -19,7 +17,10 @@
 
 ## Other rules
 - The species, the season and each varying form are drawn evenly, and afresh for each tree, so a species can come up twice running.
-- Where the table has no data for the hidden tree's feature, the look says so, and rules nothing out.
+- "Indistinguishable" is about the tree in front of her. Where two species overlap in a feature that varies, the other name is accepted if this tree shows a form that both can have, and refused if it shows one that the other can't.
+- A right name on too little evidence is accepted as a guess, which is scored apart from an identification.
+- A feature's seasons hold for every species, so an evergreen's leaves are hidden in winter if the others' are.
+- Where the table has no data for the hidden tree's feature, the look says so, and rules nothing out. It never shows a made-up form.
 - `n/a`, `unknown`, `not known`, `not recorded` and `no data` also mean missing data, however they're punctuated, and so does punctuation alone, such as a dash, `...` or `*`. `missing`, `none` and symbols such as `+` are ordinary forms. A cell is refused if it has missing data or a `?` beside a form, as in `smooth / unknown` or `smooth (n/a)`.
 - Characters that can't be seen, such as a zero-width space or a soft hyphen, are dropped from the table and ignored in a typed line.
 - `and/or` separates forms as `or` does. A list that can't be split for sure is refused: one that starts with `either`, one that's split inside brackets, and one with a stray `or` or `and` beside a `/`.

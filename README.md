@@ -31,10 +31,16 @@ A table has a column for each feature and a row for each species:
 
 - A `/` or the word `or` separates the forms that a species can have. In a heading or a species' name, it gives other names that can be typed, unless it's inside a pair of round brackets, as in `leaf (upper/lower side)`.
 - A form with a comma, a semicolon or a line break between its words is refused, so write `smooth / scaly` or `long and pointed`. Names, headings, tips and seasons may have them.
-- `?` or an empty cell is missing data, which never rules a species out.
-- Forms are compared as they're spelled, apart from case, extra spaces and invisible characters. A feature's page in the field guide shows any that were spelled in two ways.
+- `?`, an empty cell, `unknown`, `not known` or `not recorded` is missing data, which never rules a species out.
+- Forms are compared as they're spelled, apart from case, extra spaces and invisible characters.
 - The `(forms)` row lists the forms that each feature may have, written as in a species' cell. A species with any other form is refused, so add a new form there first. Missing data is always allowed, and an empty cell or a `?` in this row leaves its feature unchecked. A listed form that no species has is never shown.
 - The `(seasons)`, `(tip)` and `(forms)` rows are optional, and can be anywhere below the headings. List a feature's seasons one by one, and not as a range. A feature with no seasons can be seen all year.
+
+## Limits
+- Without a `(forms)` row, any other wording is taken as a form, just as it's spelled, so `double toothed` and `double-toothed` rule each other out. A feature's page in the field guide shows any that were spelled in two ways. The built-in table has the row, so a printed copy is checked from the start.
+- `/` and `or` always split a cell's forms, so write `0.5 inch` for `1/2 inch`.
+- Commas in the headings of a semicolon table can make it be misread, so avoid them. So can semicolons in the headings of a comma table, or either in those of a table with tabs.
+- The typed line needs a terminal of seven rows.
 
 ## What's proved
 The proofs are about calls that return, so they don't rule out a panic.
@@ -59,17 +65,20 @@ These stop at the quiz's state. Drawing it on the screen is only tested.
 That doesn't cover a new way to ask about the tree, or a screen that compares a whole round with one of its own. So the screens themselves are compared in tests.
 
 **Reading a table:**
-- In a table that's accepted, no form is blank, has a `?` or is one of the words for missing data. A cell that's just such a word is read as missing. Every feature has a season.
+- In a table that's accepted, no form is blank, has a `?`, a `,` or a `;`, or is one of the words for missing data. A cell that's just such a word is read as missing. Every feature has a season.
 - A cell that's read as forms has all of its parts, and no others.
 - A species' row adds that species, with each cell under its own feature. A row of the wrong width is refused, unless it's empty.
+- Where the `(forms)` row lists a feature's forms, no species is read with any other, whether it's above that row or below it. That check refuses a species for nothing else, so missing data always passes it.
+- The `(forms)` row lists just the forms in its cells, and changes no feature or species. No other row changes the list.
 - A table is accepted only if it was read to its end, and no row was found to have a mistake.
 
-These take the CSV parser, tidying a cell, splitting it into parts, dropping its punctuation and the list of words for missing data as they are. Telling a species' row from the others is only tested. A reader that refused every table, or took every cell as missing, would also meet them, so it's tests that show that a good table is read in full.
+These take the CSV parser, tidying a cell, splitting it into parts, dropping its punctuation and the list of words for missing data as they are. Telling a species' row from the others, refusing a second `(forms)` row and handing the rows that were read to the quiz are only tested. A reader that refused every table, or took every cell as missing, would also meet them, so it's tests that show that a good table is read in full.
 
 ## What's only tested
 - **From a table's text to the verdict.** Generated tables are written in varied spellings and layouts, and rounds on them are compared with a plain model. That covers the seasons row too.
-- **Refusals.** Each kind of mistake is tried, and slips in a species' row of a generated table have to be reported at their line, as does a mislabelled or repeated row about the features.
-- **How a cell is written.** Invisible characters change nothing, punctuation doesn't turn missing data into a form, and a list with `or` in it gives just its forms or is refused, in each of the styles that are tried.
+- **That the `(forms)` row doesn't change play.** Generated tables, and the built-in one, give the same guide with the row as without it.
+- **Refusals.** Each kind of mistake is tried, and slips in a species' row of a generated table have to be reported at their line, as do a form that isn't listed and a mislabelled or repeated row about the features.
+- **How a cell is written.** Invisible characters change nothing, punctuation doesn't turn missing data into a form, and a list gives just its forms or is refused, in each of the styles that are tried. A line break is refused just when it's inside a form, and a name stays whole inside its brackets.
 - **That the screens don't give the tree away.** The same keys are pressed for trees that differ only in what wasn't inspected, in every season, and the text, styles and cursor have to match.
 - **What the screens show,** including every lookalike under its observation, each count of the score under its own name, and the notes and the field guide's pages against the table. Forms have to stay in view beside long names, from 40 columns up.
 - Understanding what you type, the averages and the counts in the review, that trees are drawn evenly, and the command line.
