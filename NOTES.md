@@ -1,8 +1,7 @@
 # Notes
 
 ## Open questions
-- **Should the separator be taken from the headings alone?** It's guessed from the first rows, and a comma or a semicolon in a heading can mislead the guess, as README.md says. The `(forms)` row can put that guess right, so such a table may be read well with the row and misread without it. That's the one known exception to rule 9.
-- **Should a row called `form` be refused, as `forms` is?** It isn't, since only `forms` was asked for, so it's read as a species.
+None.
 
 ## Rules that must always hold
 1. A species is ruled out only by something that I saw and that it can't have. Missing data never rules it out.
@@ -13,7 +12,9 @@
 6. Until I name the tree, the screen tells me nothing about it but what I inspected.
 7. A table that can't be understood is refused, with the place of the mistake.
 8. Where my table lists a feature's forms, no other form ever reaches the quiz.
-9. A table that's accepted with its `(forms)` row plays just as it does without it.
+9. A table that's accepted with its `(forms)` row plays just as it does without it. The one exception is a heading that misleads the guess at the separator, as README.md's limits say.
+10. A hint depends only on the table, the season and my notes. Two trees that have looked alike so far get the same hint, and asking changes neither the tree nor my notes.
+11. Whatever I've looked at already, following the hints ends in my being told to name the tree. Any name that my notes then allow is "Identified!".
 
 ## Other rules
 - The species, the season and each varying form are drawn evenly, and afresh for each tree, so a species can come up twice running.
@@ -26,16 +27,23 @@
 - `and/or` separates forms as `or` does. A list that can't be split for sure is refused: one that starts with `either`, one that's split inside brackets, and one with a stray `or` or `and` beside a `/`.
 - A comma or a semicolon is refused anywhere in a form, as in `smooth,` or `1,5 cm`, and so are those of East Asian and Arabic keyboards. A line break is allowed around a form, such as after a `/`, and inside the words for missing data.
 - Seasons are listed one by one, between spaces, commas, `;`, `/`, `&` or `+`. Any other mark is refused, so a range such as `spring-autumn` is.
-- A row that begins with `seasons`, `tip` or `forms` without its round brackets is refused, and so is a second copy of any of those rows or of the headings.
+- A row that begins with `seasons`, `tip`, `forms` or `form` without its round brackets is refused, and so is a second copy of any of those rows or of the headings.
 - A form that isn't listed is reported in lower case, at its species' line. Only one mistake is reported, and a species above the `(forms)` row is checked when that row is reached.
 - In a name or a heading, pairs of round brackets may be nested, and a bracket with no partner doesn't stop a `/` or an `or` from separating names.
 - No two features or species may share a name, ignoring case and punctuation.
 - A tree is named once. Part of a species' name only fills in the rest, and needs a second Enter.
 - A name may be typed in a sentence. One that fits two names, as `is it a tulip tree?` fits Tulip and Tulip tree, is ambiguous.
 - A request that's unknown, ambiguous or out of season costs nothing.
-- The quiz doesn't say which species are still possible until the tree is named.
+- The quiz doesn't say which species are still possible until the tree is named. A hint says only how many, and names no species and no form, apart from any in the tip.
 - Of the observations that would separate a lookalike, the one shown excludes the most lookalikes. A tie goes to the earlier column.
-- The best first look is the one in season that leaves the fewest species on average. A tie goes to the earlier column.
+- The best first look is the one in season that leaves the fewest species on average. Averages are compared exactly, and a tie goes to the earlier column. It's given even if it's useless.
+- The best next look is worked out in the same way, among the species that her notes haven't ruled out and the features that she hasn't inspected. Each of those species is equally likely, and so is each of its forms. One with no data for the feature would leave them all.
+- A look is useless if it would leave them all, whichever of them the tree was. If only useless looks remain, or none, there's no best next look, and a hint says to name the tree. That counts as a hint too.
+- `hint` and `help` are read as names are, ignoring case and punctuation, but only as the whole line. A `?` has to stand alone. A feature or a species with `hint` or `help` as one of its whole names keeps that word.
+- Each look is marked by the notes that she had before it, and never by how it turned out: `wasted` if it was useless, else `best` if it was or tied with the best next look, and else with the better look.
+- The coach's route is the looks that following the hints from the start would take on this very tree, and par is their number. It's left out if it's empty, or if she took the same looks in the same order.
+- A repeated look, a hint, and a request that's unknown, ambiguous or out of season aren't looks.
+- A tree is on par if it's identified, with no hint, in no more looks than par.
 - A long name wraps, so that the forms beside it keep half of the room.
 - The score isn't saved.
 - The exit code is 1 for a table or a terminal that can't be used, 2 for a wrong command line, 101 if `--print-table` can't write its output, and 130 after Ctrl-C.
