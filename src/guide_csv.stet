@@ -186,7 +186,8 @@ fn is_blank(row: [Text]) -> Bool { row.all(cell => wording.tidy(cell).is_empty()
 
 // Whether the cell was meant to begin a (seasons), (tip) or (forms) row.
 fn is_label(cell: Str) -> Bool {
-  wording.key_words(cell) is [word] and word is "season" | "seasons" | "tip" | "tips" | "forms"
+  wording.key_words(cell) is [word]
+    and word is "season" | "seasons" | "tip" | "tips" | "form" | "forms"
 }
 
 spec fn is_forms_label(cell: Str) -> Bool {

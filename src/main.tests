@@ -223,3 +223,14 @@ test "a forms row is refused without its brackets, or a second time" {
   )
   expect refusal(with_smooth_bark(rows)) == message
 }
+
+const hint_and_helpston = "species,bark\nHint,smooth\nHelpston elm,ridged\n"
+
+test "a row called form is refused, as forms is" {
+  expect refusal(hint_and_helpston + "form,smooth\n")
+    == `line 4: "form" should be written (seasons), (tip) or (forms), in round brackets`
+}
+
+test "a feature may still be called form" {
+  expect play("species,form\nAsh,upright\n", "", "form\r").contains("form: upright")
+}

@@ -257,7 +257,7 @@ test "a row about the features is never read as a species, or as the headings" (
 ) {
   var rng = random.new(seed), rows = plan.cells()
   label = one_of(["", "[", "*", "#", "("], edit rng)
-    + one_of(["seasons", "Season", "TIP", "tips", "forms", "Forms"], edit rng)
+    + one_of(["seasons", "Season", "TIP", "tips", "forms", "Forms", "form"], edit rng)
     + one_of(["", "]", ":", "*"], edit rng)
   (row, at): (List<Text>, Int) = match rng.below(3) {
     0 => ([label, "winter", "all", "spring"], 1 + rng.below(rows.size))
