@@ -19,6 +19,50 @@ test "of two first looks that are as good, the earlier column is given" {
   expect best_first_look(trees, :winter) == FirstLook { feature: 0, average_left: 3.5 }
 }
 
+// Returns a table whose second column leaves fewer species than its first, by about 1 in 10^19.
+// Each pair of species has a prime number of forms, and shares a few of them in one column. The
+// shares are chosen so that their fractions all but cancel out.
+fn near_tie() -> Guide {
+  pairs = [
+    (2, -1),
+    (3, -2),
+    (5, -2),
+    (7, -5),
+    (11, -2),
+    (13, -8),
+    (17, 3),
+    (19, 2),
+    (23, 11),
+    (29, 1),
+    (31, 14),
+    (37, 20),
+    (41, 4),
+    (43, 12),
+    (47, 43),
+  ]
+  var text = "tree,a,b"
+  for (size, share) in pairs {
+    for twin in ["x", "y"] {
+      cells = [share, -share].map(shared => {
+        List
+          .filled_by(size, at => if at < shared { "{size} {at}" } else { "{size} {at} {twin}" })
+          .join("/")
+      })
+
+      text.add("\nkind {size} {twin},{cells.join(",")}")
+    }
+  }
+
+  guide_csv.read(text)
+}
+
+test "averages that round to the same float aren't a tie" {
+  trees = near_tie()
+  odds = Odds.new(trees)
+  expect odds.average_left(every_species(trees), 0) == odds.average_left(every_species(trees), 1)
+  expect best_first_look(trees, :winter)?.feature == 1
+}
+
 test "there's no first look if nothing is in season" {
   expect best_first_look(guide_csv.read("tree,buds\n(seasons),winter\nAsh,black"), :summer) is none
 }
