@@ -1,7 +1,7 @@
-// What to look at first, and what each of the learner's looks was worth.
-import ./guide { Guide, Season }
+// What to look at first and next, and what each of the learner's looks was worth.
+import ./guide { Forms, Guide, Season }
 import ./odds { Odds }
-import ./round { Round }
+import ./round { Observation, Round }
 
 // `average_left` is how many species are still possible after the look, averaged over every tree.
 pub data FirstLook { feature: Size, average_left: F64 }
@@ -36,6 +36,60 @@ pub fn best_first_look(trees: Guide, season: Season) -> FirstLook? {
 fn in_season(trees: Guide, season: Season) -> List<Size> {
   features: List<Size> = List.filled_by(trees.features.size, at => at)
   features.filter(at => trees.features[at].is_visible_in(season))
+}
+
+// `fitting` is how many species the notes allow. `feature` is the best next look, if there is one.
+pub data Hint { fitting: Size, feature: Size? }
+
+// This isn't given the round, so it can't tell of the tree.
+pub fn hint(trees: Frozen<Guide>, season: Season, notes: [Observation]) -> Hint {
+  var coach = Coach.new(trees, season)
+  for seen in notes { coach.note(seen) }
+  Hint { fitting: coach.possible.size, feature: coach.best_next_look() }
+}
+
+// Follows a run of looks. `possible` has the species that the notes so far haven't ruled out.
+type Coach {
+  trees: Frozen<Guide>,
+  season: Season,
+  odds: Odds,
+  notes: List<Observation> = [],
+  possible: List<Size>,
+}
+
+fn Coach.new(take trees: Frozen<Guide>, season: Season) -> Coach {
+  Coach { odds: Odds.new(trees), possible: every_species(trees), trees, season }
+}
+
+fn Coach.note(edit self, seen: Observation) {
+  @possible.retain(at => not seen.rules_out(@trees.species[at]))
+  @notes.push(seen)
+}
+
+fn Coach.best_next_look(self) -> Size? {
+  ranked = in_season(@trees, @season)
+    .filter(at => not @notes.any(seen => seen.feature == at))
+    .map(at => (@odds.total_left(@possible, at), at))
+    .sorted()
+
+  // It's slow to find that a look is useless, so that's asked only until one isn't.
+  ranked.map(((_, at)) => at).first_where(at => not is_useless(@trees, @possible, at))
+}
+
+// Whether a look would leave all of these species, whichever of them the tree was. It would if
+// those that have data all have the same forms.
+fn is_useless(trees: Guide, possible: [Size], feature: Size) -> Bool {
+  var first: Forms? = none
+  for at in possible {
+    :one_of(forms) = trees.species[at].cells[feature] else continue
+    if first is some(expected) {
+      if forms != expected and Set.of(forms) != Set.of(expected) { return false }
+    } else {
+      first = forms
+    }
+  }
+
+  true
 }
 
 // Returns how many species were still possible after each of the round's observations.

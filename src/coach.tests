@@ -1,6 +1,6 @@
 import random
 import ./guide_csv
-import ./samples { bark, beech, buds, small_guide }
+import ./samples { bark, beech, buds, leaf_edge, small_guide }
 
 test "the best first look depends on the season" {
   // The buds leave both oaks for either oak, and one species for each of the other three.
@@ -65,6 +65,26 @@ test "averages that round to the same float aren't a tie" {
 
 test "there's no first look if nothing is in season" {
   expect best_first_look(guide_csv.read("tree,buds\n(seasons),winter\nAsh,black"), :summer) is none
+}
+
+test "a hint weighs only the species that the notes allow, and the features that are left" {
+  trees = small_guide()
+  expect hint(trees, :winter, []) == Hint { fitting: 5, feature: buds }
+
+  // Only the leaf edge tells the oaks apart.
+  clustered = Observation { feature: buds, form: "clustered" }
+  expect hint(trees, :winter, [clustered]) == Hint { fitting: 2, feature: none }
+
+  // The bark varies among those that are left, but it has been seen.
+  smooth = Observation { feature: bark, form: "smooth" }
+  expect hint(trees, :spring, [smooth]) == Hint { fitting: 3, feature: none }
+  expect hint(trees, :summer, [smooth]) == Hint { fitting: 3, feature: leaf_edge }
+}
+
+test "a look is useless if the species with data have the same forms, in any order" {
+  (elm, feature): (Str, Size?) = each(("y/x", none), ("?", none), ("x", 0), ("x/y/z", 0))
+  trees = Frozen.of(guide_csv.read("tree,bark\nYew,?\nAsh,x/y\nElm,{elm}"))
+  expect hint(trees, :winter, []) == Hint { fitting: 3, feature }
 }
 
 test "each look is credited with the species that it left" {

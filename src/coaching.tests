@@ -1,0 +1,114 @@
+// Checks the coaching on generated tables against a slow model, which is written from the rules'
+// words and shares no code with the coach.
+import ./app { App }
+import ./coach { Hint }
+import ./guide_csv
+
+const feature_count = 5
+
+// Each bit is one of three forms. With none set, the data is missing.
+type FormBits = Int where 0 <= it < 8
+type Rows = List<[FormBits; feature_count]> where 1 <= it.size <= 10
+type Column = Int where 0 <= it < feature_count
+type Looks = List<Column> where it.size <= 6
+
+// A table, and the seed for a tree in winter.
+data Plan { rows: Rows, out_of_season: Column?, seed: u8 }
+
+// `form` is a bit, or 0 if the tree has no data.
+data Note { feature: Size, form: Int }
+
+fn forms_in(bits: FormBits) -> List<Int> { [1, 2, 4].filter(form => (bits & form) != 0) }
+
+fn Plan.quiz(self) -> App {
+  seasons = List.filled_by(feature_count, at => if @out_of_season == at { "summer" } else { "all" })
+  var text = "tree," + List.filled_by(feature_count, at => "part {at}").join(",")
+  text.add("\n(seasons),{seasons.join(",")}")
+  for at, row in @rows {
+    // Every other species lists its forms backward.
+    cells = row
+      .map(bits => forms_in(bits).map(form => "{form}"))
+      .map(forms => (if at % 2 == 0 { forms } else { forms.reversed() }).join("/"))
+    text.add("\nkind {at},{cells.join(",")}")
+  }
+
+  App.new(Frozen.of(guide_csv.read(text)), :winter, @seed)
+}
+
+fn Plan.fitting(self, notes: [Note]) -> List<Int> {
+  List.filled_by(@rows.size, at => at).filter(at => notes.all(note => {
+    bits = @rows[at][note.feature]
+    note.form == 0 or bits == 0 or (bits & note.form) != 0
+  }))
+}
+
+// Returns how many species the look would leave, for each of six equally likely trees of each
+// species that fits. One, two or three forms share six trees evenly.
+fn Plan.outcomes(self, notes: [Note], feature: Size) -> List<Int> {
+  @fitting(notes).flat_map(species => List.filled_by(6, tree => {
+    forms = forms_in(@rows[species][feature])
+    form = if forms.is_empty() { 0 } else { forms[tree % forms.size] }
+    @fitting(notes + [Note { feature, form }]).size
+  }))
+}
+
+fn Plan.is_useless(self, notes: [Note], feature: Size) -> Bool {
+  @outcomes(notes, feature).all(left => left == @fitting(notes).size)
+}
+
+fn Plan.best_next(self, notes: [Note]) -> Size? {
+  var best: Size? = none
+  for at in 0..feature_count {
+    if @out_of_season == at or notes.any(note => note.feature == at) { continue }
+    if @is_useless(notes, at) { continue }
+    if best is some(held) and @outcomes(notes, held).sum() <= @outcomes(notes, at).sum() {
+      continue
+    }
+
+    best = at
+  }
+
+  best
+}
+
+fn App.enter(edit self, line: Str) {
+  @typed = line
+  @submit()
+}
+
+fn App.notes(self) -> List<Note> {
+  @round.observations.map(seen => Note {
+    feature: seen.feature,
+    form: if seen.form is some(bit) { bit.to_int() else panic("it's a number") } else { 0 },
+  })
+}
+
+fn App.ask(edit self) -> Hint { coach.hint(@round.guide, @round.season, @round.observations) }
+
+test "each hint is the one that trying every tree finds" (plan: Plan, looks: Looks) {
+  var app = plan.quiz()
+  for at in 0..=looks.size {
+    if at > 0 { app.enter("part {looks[at - 1]}") }
+    notes = app.notes()
+    expect app.ask() == Hint { fitting: plan.fitting(notes).size, feature: plan.best_next(notes) }
+  }
+}
+
+test "after any looks, the hints lead to where any name that fits is identified" (
+  plan: Plan,
+  looks: Looks,
+) {
+  var app = plan.quiz()
+  for feature in looks { app.enter("part {feature}") }
+  while app.ask().feature is some(feature) {
+    before = app.round.observations.size
+    app.enter("part {feature}")
+    expect app.round.observations.size == before + 1
+  }
+
+  for species in plan.fitting(app.notes()) {
+    var answered = copy app
+    answered.enter("kind {species}")
+    expect answered.verdict?.outcome == :identified
+  }
+}
