@@ -1,5 +1,6 @@
 // The quiz from one tree to the next. This module knows nothing about the screen.
 import random { Rng }
+import ./coach { Hint }
 import ./guide { Guide, Season }
 import ./request { Topic }
 import ./round { Look, Outcome, Round, Verdict }
@@ -8,6 +9,7 @@ import ./round { Look, Outcome, Round, Verdict }
 pub type Reply =
   | welcome
   | looked(feature: Size, Look)
+  | hint(Hint)
   | confirm(species: Size)
   | ambiguous(List<Topic>)
   | unknown(Text)
@@ -95,6 +97,7 @@ pub fn App.submit(edit self) {
       @typed = @round.guide.species[at].name()
       @reply = :confirm(at)
     }
+    :hint => @give_hint()
     :ambiguous(topics) => @reply = :ambiguous(topics)
     :unknown => @reply = :unknown(typed)
   }
@@ -144,6 +147,10 @@ fn App.inspect(edit self, feature: Size) {
 
   // The guide next opens at this feature. The features are its first pages.
   @guide_page = feature
+}
+
+fn App.give_hint(edit self) {
+  @reply = :hint(coach.hint(@round.guide, @round.season, @round.observations))
 }
 
 fn App.name_tree(edit self, species: Size) {

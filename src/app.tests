@@ -20,6 +20,17 @@ test "a line that isn't understood costs nothing" {
   expect app.verdict is none and app.round.observations.is_empty()
 }
 
+test "a hint changes neither this tree, nor the notes, nor the trees to come" (seed: u8) {
+  var asking = App.new(small_guide(), none, seed), silent = App.new(small_guide(), none, seed)
+  for _ in 0..3 {
+    for line in ["?", "bark", "hint"] { asking.enter(line) }
+    silent.enter("bark")
+    expect asking.round == silent.round
+    asking.next_tree()
+    silent.next_tree()
+  }
+}
+
 test "part of a species' name is filled in, and a second Enter names it" {
   var app = app_with(beech, :winter)
   app.enter("bee")

@@ -83,7 +83,11 @@ fn App.notes(self) -> List<Note> {
   })
 }
 
-fn App.ask(edit self) -> Hint { coach.hint(@round.guide, @round.season, @round.observations) }
+fn App.ask(edit self) -> Hint {
+  @enter("?")
+  :hint(hint) = @reply else panic("it wasn't taken as a hint")
+  hint
+}
 
 test "each hint is the one that trying every tree finds" (plan: Plan, looks: Looks) {
   var app = plan.quiz()

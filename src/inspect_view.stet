@@ -3,6 +3,7 @@
 import extra/term_ui as ui
 import extra/tui { Run }
 import ./app { App, Reply }
+import ./coach { Hint }
 import ./phrases { caution, faint, run, strong }
 import ./picture
 import ./round { Round }
@@ -62,7 +63,7 @@ fn reply_runs(round: Round, reply: Reply, line: Str) -> List<Run> {
     :welcome => [
       run(
         "It's {round.season.name}, and there's a tree that you don't know. "
-          + "What would you look at first? Name it when nothing else could fit."
+          + "What would you look at first? (Enter ? for a hint.) Name it when nothing else could fit."
       ),
     ]
     :looked(feature, :seen(seen)) => [
@@ -82,6 +83,7 @@ fn reply_runs(round: Round, reply: Reply, line: Str) -> List<Run> {
         ),
       ]
     }
+    :hint(hint) => hint_runs(round, hint)
     :confirm(at) => {
       name = trees.species[at].name()
       if line == name { [run("Press Enter again to name it {name}.", caution)] } else { [] }
@@ -93,4 +95,16 @@ fn reply_runs(round: Round, reply: Reply, line: Str) -> List<Run> {
     }
     :unknown(typed) => [run("The guide has no feature or species called \"{typed}\".", caution)]
   }
+}
+
+fn hint_runs(round: Round, hint: Hint) -> List<Run> {
+  fitting =
+    run("{hint.fitting} species {if hint.fitting == 1 { "fits" } else { "fit" }} your notes. ")
+  at = hint.feature else return [
+    fitting,
+    run("No look in {round.season.name} can rule out more, so name the tree.", strong),
+  ]
+
+  feature = round.guide.features[at]
+  [fitting, run("Try the {feature.name()}.", strong), run("\n{feature.tip}", faint)]
 }

@@ -234,3 +234,55 @@ test "a row called form is refused, as forms is" {
 test "a feature may still be called form" {
   expect play("species,form\nAsh,upright\n", "", "form\r").contains("form: upright")
 }
+
+// Enters each of the lines, which have commas between them, on a tree in winter.
+fn play_winter(table_text: Str, seed: Int, lines: Str) -> Text {
+  play(table_text, "--season winter --seed {seed}", lines.replace(", ", "\r") + "\r")
+}
+
+const name_it = "No look in winter can rule out more, so name the tree."
+
+test "the hints lead from the first look to the name" {
+  (seed, lines, reply) = each(
+    (3, "?", "16 species fit your notes. Try the buds. Look at the last few buds on a twig."),
+    (3, "?, buds, HINT", "3 species fit your notes. Try the branching. See whether"),
+    (3, "?, buds, HINT, branching, help", "2 species fit your notes. Try the bark."),
+    (3, "?, buds, HINT, branching, help, bark, ?", "1 species fits your notes. {name_it}"),
+    (2, "buds, bark, ?", "2 species fit your notes. {name_it}"),
+  )
+  expect play_winter(guide_csv.built_in, seed, lines).contains(reply)
+}
+
+test "a hint doesn't make the look" {
+  screen = play_winter(guide_csv.built_in, 3, "?")
+  expect ["bark ?", "branching ?", "twigs ?", "buds ?"].all(note => screen.contains(note))
+}
+
+const with_lime = """
+  species,bark,buds,flowers
+  (seasons),all,all,spring
+  Ash,smooth / ridged,black,purple
+  Elm,smooth / scaly,brown,red
+  Lime,smooth / fluted,?,yellow
+  """
+
+test "the hints move on from a look that ruled nothing out" {
+  (lines, reply) = each(
+    ("?", "3 species fit your notes. Try the bark."),
+    ("?, bark", "bark: smooth"),
+    ("?, bark, ?", "3 species fit your notes. Try the buds."),
+    ("?, bark, ?, buds", "buds: no data for this tree"),
+    ("?, bark, ?, buds, ?", "3 species fit your notes. {name_it}"),
+    ("?, bark, ?, buds, ?, Elm", "Identified!"),
+  )
+  expect play_winter(with_lime, 7, lines).contains(reply)
+}
+
+test "a species called Hint keeps that word, and one that starts with Help doesn't" {
+  (line, reply) = each(
+    ("?", "2 species fit your notes. Try the bark."),
+    ("help", "2 species fit your notes. Try the bark."),
+    ("hint", "It was Helpston elm, not Hint."),
+  )
+  expect play_winter(hint_and_helpston, 0, line).contains(reply)
+}

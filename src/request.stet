@@ -1,11 +1,11 @@
-// Works out which feature or species the learner means by what she typed.
+// Works out which feature or species the learner means by what she typed, or that she wants a hint.
 import ./guide { Guide }
 import ./wording
 
 // A position among the guide's features or among its species.
 pub type Topic = feature(Size) | species(Size)
 
-pub type Request = exact(Topic) | partial(Topic) | ambiguous(List<Topic>) | unknown
+pub type Request = exact(Topic) | partial(Topic) | ambiguous(List<Topic>) | hint | unknown
 
 // Words that may surround a name, as in "look at the bark" or "is it an ash tree?".
 const filler = [
@@ -31,6 +31,7 @@ pub fn understand(trees: Guide, typed: Str) -> Request {
   // A whole name comes first, since it may be part of another, or be made of filler.
   words = wording.key_words(typed)
   if topics_where(trees, name => name == words) is [topic] { return :exact(topic) }
+  if wording.tidy(typed) == "?" or words is ["hint"] | ["help"] { return :hint }
 
   wanted = without_filler(words)
   if wanted.is_empty() { return :unknown }

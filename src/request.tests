@@ -7,6 +7,7 @@ fn meaning(typed: Str) -> Text {
     :exact(topic) => "{topic.title(trees)}"
     :partial(topic) => "partly {topic.title(trees)}"
     :ambiguous(found) => found.map(topic => topic.title(trees)).join(" or ")
+    :hint => "hint"
     :unknown => "unknown"
   }
 }
@@ -32,7 +33,18 @@ test "part of a name is enough if nothing else fits" {
 }
 
 test "anything else is unknown" {
-  expect meaning(each("", " ", "?", "the tree", "roots", "not beech")) == "unknown"
+  expect meaning(each("", " ", "!", "??", "the tree", "roots", "not beech", "hin")) == "unknown"
+}
+
+test "a hint is asked for in any case" {
+  expect meaning(each("?", " ? ", "hint", "HINT", "Help", "help!", "hi\u{200b}nt")) == "hint"
+}
+
+test "a whole name keeps hint or help, but part of a name doesn't" {
+  trees = guide_csv.read("species,bark / Help\nHinton oak,a\nHint tree,b")
+  expect understand(trees, "help") == :exact(:feature(0))
+  expect understand(trees, each("hint", "?")) == :hint
+  expect understand(trees, "hinto") == :partial(:species(0))
 }
 
 test "every name in a table can be typed, even one made of filler" {
@@ -66,6 +78,7 @@ test "a sentence around a name is never taken for something else" (picks: Table)
     expect match understand(trees, line) {
       :exact(topic) | :partial(topic) => topic == meant
       :ambiguous(found) => found.has(meant)
+      :hint => false
       :unknown => not name.contains("tulip") and not name.contains("oak")
     }
   }

@@ -78,6 +78,7 @@ const keys: [Str] = [
   "fruit\r",
   "oak\r",
   "roots\r",
+  "?\r",
   "sess\r",
   "\x1b",
   "\t",
@@ -92,7 +93,8 @@ const keys: [Str] = [
 test "no reply and no page of the guide gives a clue, in any season" {
   whole_guide: List<Str> = ["\t", "\x1b[H", down, down, down, down, down, down, "\t"]
   tour: List<Str> = [
-    "bark\r", "buds\r", "fruit\r", "bark\r", "oak\r", "roots\r", "sess\r", "\x1b", "\r",
+    "?\r", "bark\r", "buds\r", "hint\r", "fruit\r", "bark\r", "oak\r", "roots\r", "sess\r", "\x1b",
+    "\r",
   ]
   quizzes = every_tree(each(Season.all), each(false, true))
   expect_no_clue(quizzes, whole_guide + tour + whole_guide, (80, 24))

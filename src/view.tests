@@ -40,6 +40,11 @@ test "each request that shows nothing says why" {
   expect screen_after(app_with(elm, :winter), keys).contains(reply)
 }
 
+test "the opening message says how to get a hint, even on a narrow screen" {
+  screen = screen_after(app_with(beech, each(Season.all)), "", (each(40..=100), 24))
+  expect wording.tidy(screen).contains("Enter ? for a hint.")
+}
+
 test "Escape clears the line" {
   expect screen_after(app_with(beech, :winter), "roots\x1bbuds\r").contains("buds: pointed")
 }
@@ -74,7 +79,10 @@ test "the screen gives away nothing but what was inspected" {
 }
 
 test "the notes and the replies don't say which species are still possible" {
-  screen = screen_after(app_with(each(0..5), each(:summer, :winter)), "bark\rbuds\rmargin\r")
+  screen = screen_after(
+    app_with(each(0..5), each(:summer, :winter)),
+    each("bark\rbuds\rmargin\r", "?\r", "buds\r?\r"),
+  )
   expect not ["Ash", "oak", "Beech", "Elm", " left"].any(text => screen.contains(text))
 }
 
@@ -170,6 +178,7 @@ test "no run of keys breaks the screen, at any size" (choices: List<u8>, columns
     "bark\r",
     "buds\r",
     "oak\r",
+    "?\r",
     "ash\r",
     "é木",
     down,
