@@ -1,6 +1,6 @@
 // The quiz from one tree to the next. This module knows nothing about the screen.
 import random { Rng }
-import ./coach { Hint }
+import ./coach { Hint, Review }
 import ./guide { Guide, Season }
 import ./request { Topic }
 import ./round { Look, Outcome, Round, Verdict }
@@ -14,7 +14,8 @@ pub type Reply =
   | ambiguous(List<Topic>)
   | unknown(Text)
 
-// `verdict` is none until the tree is named. `outcomes` has one for each tree that has been.
+// `verdict` and `review` are none until the tree is named. `outcomes` has one for each tree that
+// has been.
 pub type App {
   pub typed: Text = "",
   pub is_guide_open: Bool = false,
@@ -22,6 +23,7 @@ pub type App {
   pub readonly round: Round,
   pub readonly reply: Reply = :welcome,
   pub readonly verdict: Verdict? = none,
+  pub readonly review: Review? = none,
   pub readonly outcomes: List<Outcome> = [],
   fixed_season: Season?,
   rng: Rng,
@@ -110,6 +112,7 @@ spec fn App.looks_like(self, other: App) -> Bool {
     and @round.observations == other.round.observations
     and @reply == other.reply
     and @verdict == other.verdict
+    and identical(@review, other.review)
     and @outcomes == other.outcomes
     and @typed == other.typed
     and @is_guide_open == other.is_guide_open
@@ -159,6 +162,7 @@ fn App.name_tree(edit self, species: Size) {
   verdict = @round.name(species)
   @outcomes.push(verdict.outcome)
   @verdict = verdict
+  @review = coach.review(@round)
 }
 
 pub fn App.next_tree(edit self) {
@@ -168,6 +172,7 @@ pub fn App.next_tree(edit self) {
   @round = deal(@round.guide, @fixed_season, edit @rng)
   @reply = :welcome
   @verdict = none
+  @review = none
 }
 
 pub fn App.tally(self, outcome: Outcome) -> Int { @outcomes.count(each => each == outcome) }

@@ -48,6 +48,26 @@ pub fn hint(trees: Frozen<Guide>, season: Season, notes: [Observation]) -> Hint 
   Hint { fitting: coach.possible.size, feature: coach.best_next_look() }
 }
 
+// `better` has the look that she should have taken.
+pub type Mark = best | better(feature: Size) | wasted
+
+// A look, and how many species were still possible after it.
+pub data Step { seen: Observation, left: Size }
+
+// What the verdict says of her looks. It's worked out once, since a screen is drawn at every key.
+pub data Review { looks: List<(Step, Mark)>, first_look: FirstLook? }
+
+pub fn review(round: Round) -> Review {
+  var coach = Coach.new(round.guide, round.season), looks = List<(Step, Mark)>()
+  for seen in round.observations {
+    mark = coach.mark(seen.feature)
+    coach.note(seen)
+    looks.push((Step { seen, left: coach.possible.size }, mark))
+  }
+
+  Review { looks, first_look: best_first_look(round.guide, round.season) }
+}
+
 // Follows a run of looks. `possible` has the species that the notes so far haven't ruled out.
 type Coach {
   trees: Frozen<Guide>,
@@ -76,6 +96,15 @@ fn Coach.best_next_look(self) -> Size? {
   ranked.map(((_, at)) => at).first_where(at => not is_useless(@trees, @possible, at))
 }
 
+// Judges the next look, before what it showed is known.
+fn Coach.mark(self, feature: Size) -> Mark {
+  if is_useless(@trees, @possible, feature) { return :wasted }
+
+  best = @best_next_look() else panic("her own look was open to her, and isn't useless")
+  is_as_good = @odds.total_left(@possible, feature) == @odds.total_left(@possible, best)
+  if is_as_good { :best } else { :better(best) }
+}
+
 // Whether a look would leave all of these species, whichever of them the tree was. It would if
 // those that have data all have the same forms.
 fn is_useless(trees: Guide, possible: [Size], feature: Size) -> Bool {
@@ -90,15 +119,4 @@ fn is_useless(trees: Guide, possible: [Size], feature: Size) -> Bool {
   }
 
   true
-}
-
-// Returns how many species were still possible after each of the round's observations.
-pub fn species_left(round: Round) -> List<Size> {
-  var possible = copy round.guide.species, counts = List<Size>()
-  for seen in round.observations {
-    possible.retain(species => not seen.rules_out(species))
-    counts.push(possible.size)
-  }
-
-  counts
 }

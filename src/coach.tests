@@ -91,7 +91,7 @@ test "each look is credited with the species that it left" {
   var rng = random.new(0)
   var round = Round.new(small_guide(), :winter, beech, edit rng)
   for feature in [bark, buds] { _ = round.inspect(feature) }
-  expect species_left(round) == [3, 1]
+  expect review(round).looks.map(((step, _)) => step.left) == [3, 1]
 }
 
 // Each bit is one of three forms. With none set, the data is missing.

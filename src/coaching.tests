@@ -1,7 +1,7 @@
 // Checks the coaching on generated tables against a slow model, which is written from the rules'
 // words and shares no code with the coach.
 import ./app { App }
-import ./coach { Hint }
+import ./coach { Hint, Mark }
 import ./guide_csv
 
 const feature_count = 5
@@ -71,6 +71,16 @@ fn Plan.best_next(self, notes: [Note]) -> Size? {
   best
 }
 
+fn Plan.mark(self, notes: [Note], feature: Size) -> Mark {
+  if @is_useless(notes, feature) { return :wasted }
+  best = @best_next(notes) else panic("this look isn't useless")
+  if @outcomes(notes, feature).sum() == @outcomes(notes, best).sum() {
+    :best
+  } else {
+    :better(best)
+  }
+}
+
 fn App.enter(edit self, line: Str) {
   @typed = line
   @submit()
@@ -114,5 +124,18 @@ test "after any looks, the hints lead to where any name that fits is identified"
     var answered = copy app
     answered.enter("kind {species}")
     expect answered.verdict?.outcome == :identified
+  }
+}
+
+test "each look is marked by the notes that came before it" (plan: Plan, looks: Looks) {
+  var app = plan.quiz()
+  for feature in looks { app.enter("part {feature}") }
+  app.enter("kind 0")
+  review = app.review else panic("the tree was named")
+  notes = app.notes()
+  expect review.looks.map(((step, _)) => step.seen) == app.round.observations
+  for at, (step, mark) in review.looks {
+    expect mark == plan.mark(notes[..at], notes[at].feature)
+    expect step.left == plan.fitting(notes[..at + 1]).size
   }
 }

@@ -286,3 +286,41 @@ test "a species called Hint keeps that word, and one that starts with Help doesn
   )
   expect play_winter(hint_and_helpston, 0, line).contains(reply)
 }
+
+test "each look is marked, however it turned out" {
+  (seed, lines, looks) = each(
+    (
+      3,
+      "?, buds, HINT, branching, help, bark, ?, Norway maple",
+      "3 left buds: plump and green best 2 left branching: opposite best 1 left bark: ridged best",
+    ),
+    (
+      3,
+      "bark, branching, twigs, buds, Norway maple",
+      "8 left bark: ridged better: buds 3 left branching: opposite better: buds "
+        + "3 left twigs: hairless better: buds 1 left buds: plump and green best",
+    ),
+    (
+      3,
+      "buds, buds, flowers, xyz, bark, Norway maple",
+      "3 left buds: plump and green best 1 left bark: ridged better: branching",
+    ),
+    (
+      3,
+      "buds, twigs, bark, Norway maple",
+      "3 left buds: plump and green best 2 left twigs: hairless best 1 left bark: ridged best",
+    ),
+    (
+      2,
+      "buds, bark, twigs, English oak",
+      "3 left buds: clustered at the tip best 2 left bark: ridged best "
+        + "2 left twigs: hairless wasted",
+    ),
+  )
+  expect play_winter(guide_csv.built_in, seed, lines).contains("from 16 species: {looks}")
+}
+
+test "a look that found no data can be the best" {
+  expect play_winter(with_lime, 7, "?, bark, ?, buds, ?, Elm")
+    .contains("3 left bark: smooth best 3 left buds: no data for this tree best")
+}

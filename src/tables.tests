@@ -136,7 +136,8 @@ test "a round follows the table as it was written" (
 
   everyone = List.filled_by(plan.rows.size, species => species)
   possible = everyone.filter(each => not looks.any(at => plan.cannot_have(each, at, shown[at])))
-  expect (coach.species_left(app.round).last() else everyone.size) == possible.size
+  left = coach.review(app.round).looks.map(((step, _)) => step.left)
+  expect (left.last() else everyone.size) == possible.size
   accepted = everyone.filter(each => not [0, 1, 2].any(at => plan.cannot_have(each, at, shown[at])))
   for named in everyone {
     var answered = copy app

@@ -1,7 +1,7 @@
 // The screen that follows a name: whether it's accepted, and what else the tree could have been.
 import extra/term_ui as ui
-import extra/tui { Style }
-import ./coach
+import extra/tui { Run, Style }
+import ./coach { Mark, Review, Step }
 import ./guide { Guide }
 import ./phrases { caution, faint, run, strong }
 import ./round { Lookalike, Outcome, Round, Separator, Verdict }
@@ -12,13 +12,13 @@ table headline(outcome: Outcome) -> (Str, Style) {
   :mistaken   => ("Not this time.", Style { color: :red, bold: true })
 }
 
-pub fn show(round: Round, verdict: Verdict, columns: Int) {
+pub fn show(round: Round, verdict: Verdict, review: Review, columns: Int) {
   ui.panel("The tree in {round.season.name}", padding: (1, 0), () => ui.scroll("verdict", () => {
     ui.column(gap: 1, () => {
       (title, style) = headline(verdict.outcome)
       ui.styled_text([run(title, style), run(" {explanation(round, verdict)}")])
       lookalikes(round, verdict.lookalikes, columns)
-      review(round)
+      coaching(round, review)
     })
   }))
 }
@@ -102,25 +102,35 @@ fn lookalike_row(trees: Guide, at: Size, separator: Separator, width: Size) {
 }
 
 // Sets the looks that she took beside the best one to start with.
-fn review(round: Round) {
+fn coaching(round: Round, review: Review) {
   trees = round.guide
-  if not round.observations.is_empty() {
+  if not review.looks.is_empty() {
     ui.column(() => {
       ui.text("Your looks, starting from {trees.species.size} species:")
-      for at, left in coach.species_left(round) {
-        ui.row(gap: 2, padding: (2, 0), () => {
-          ui.label("{left} left", align: :right, width: :fixed("{trees.species.size} left".size))
-          ui.text(phrases.observation_text(trees, round.observations[at]), width: :fill)
-        })
-      }
+      for (step, mark) in review.looks { step_row(trees, step, [run("  "), mark_run(trees, mark)]) }
     })
   }
 
-  if coach.best_first_look(trees, round.season) is some(look) {
+  if review.first_look is some(look) {
     ui.styled_text([
       run("Best first look in {round.season.name}: "),
       run(trees.features[look.feature].name(), strong),
       run(", which leaves {look.average_left.to_fixed(1)} species on average."),
     ])
+  }
+}
+
+fn step_row(trees: Guide, step: Step, remark: [Run]) {
+  ui.row(gap: 2, padding: (2, 0), () => {
+    ui.label("{step.left} left", align: :right, width: :fixed("{trees.species.size} left".size))
+    ui.styled_text([run(phrases.observation_text(trees, step.seen))] + remark, width: :fill)
+  })
+}
+
+fn mark_run(trees: Guide, mark: Mark) -> Run {
+  match mark {
+    :best => run("best", Style { color: :green })
+    :better(at) => run("better: {trees.features[at].name()}", caution)
+    :wasted => run("wasted", Style { color: :red })
   }
 }

@@ -194,7 +194,7 @@ test "no run of keys breaks the screen, at any size" (choices: List<u8>, columns
 
 test "the verdict reviews her looks, and says which is best to start with" {
   expect words_after(app_with(beech, :winter), "bark\rbuds\rbeech\r").contains(
-    "Your looks, starting from 5 species: 3 left bark: smooth 1 left buds: pointed "
+    "Your looks, starting from 5 species: 3 left bark: smooth better: buds 1 left buds: pointed best "
       + "Best first look in winter: buds, which leaves 1.4 species on average."
   )
 }
