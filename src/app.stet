@@ -22,6 +22,7 @@ pub type App {
   pub guide_page: Size = 0,  // a position in `request.topics`
   pub readonly round: Round,
   pub readonly reply: Reply = :welcome,
+  pub readonly had_hint: Bool = false,  // on this tree
   pub readonly verdict: Verdict? = none,
   pub readonly review: Review? = none,
   pub readonly outcomes: List<Outcome> = [],
@@ -111,6 +112,7 @@ spec fn App.looks_like(self, other: App) -> Bool {
     and @round.season == other.round.season
     and @round.observations == other.round.observations
     and @reply == other.reply
+    and @had_hint == other.had_hint
     and @verdict == other.verdict
     and identical(@review, other.review)
     and @outcomes == other.outcomes
@@ -154,6 +156,7 @@ fn App.inspect(edit self, feature: Size) {
 
 fn App.give_hint(edit self) {
   @reply = :hint(coach.hint(@round.guide, @round.season, @round.observations))
+  @had_hint = true
 }
 
 fn App.name_tree(edit self, species: Size) {
@@ -171,6 +174,7 @@ pub fn App.next_tree(edit self) {
 
   @round = deal(@round.guide, @fixed_season, edit @rng)
   @reply = :welcome
+  @had_hint = false
   @verdict = none
   @review = none
 }

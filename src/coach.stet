@@ -1,4 +1,5 @@
-// What to look at first and next, and what each of the learner's looks was worth.
+// What to look at first and next, what each of the learner's looks was worth, and the par for a
+// tree.
 import ./guide { Forms, Guide, Season }
 import ./odds { Odds }
 import ./round { Observation, Round }
@@ -55,17 +56,40 @@ pub type Mark = best | better(feature: Size) | wasted
 pub data Step { seen: Observation, left: Size }
 
 // What the verdict says of her looks. It's worked out once, since a screen is drawn at every key.
-pub data Review { looks: List<(Step, Mark)>, first_look: FirstLook? }
+pub data Review { looks: List<(Step, Mark)>, route: List<Step>, first_look: FirstLook? }
 
+pub fn Review.par(self) -> Size { @route.size }
+
+// The route tells of the tree, so this is only for one that has been named.
 pub fn review(round: Round) -> Review {
-  var coach = Coach.new(round.guide, round.season), looks = List<(Step, Mark)>()
-  for seen in round.observations {
+  Review {
+    looks: marked_looks(round.guide, round.season, round.observations),
+    route: route(round),
+    first_look: best_first_look(round.guide, round.season),
+  }
+}
+
+fn marked_looks(trees: Frozen<Guide>, season: Season, notes: [Observation]) -> List<(Step, Mark)> {
+  var coach = Coach.new(trees, season), looks = List<(Step, Mark)>()
+  for seen in notes {
     mark = coach.mark(seen.feature)
     coach.note(seen)
     looks.push((Step { seen, left: coach.possible.size }, mark))
   }
 
-  Review { looks, first_look: best_first_look(round.guide, round.season) }
+  looks
+}
+
+// Returns the looks that following the hints from the start would take on this very tree.
+fn route(round: Round) -> List<Step> {
+  var coach = Coach.new(round.guide, round.season), replay = round.restarted(), steps = List<Step>()
+  while coach.best_next_look() is some(feature) {
+    :seen(seen) = replay.inspect(feature) else panic("the best next look is in season")
+    coach.note(seen)
+    steps.push(Step { seen, left: coach.possible.size })
+  }
+
+  steps
 }
 
 // Follows a run of looks. `possible` has the species that the notes so far haven't ruled out.

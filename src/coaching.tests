@@ -139,3 +139,22 @@ test "each look is marked by the notes that came before it" (plan: Plan, looks: 
     expect step.left == plan.fitting(notes[..at + 1]).size
   }
 }
+
+test "the coach's route is what following the hints takes on this very tree" (
+  plan: Plan,
+  looks: Looks,
+  named: u8,
+) {
+  var followed = plan.quiz()
+  while plan.best_next(followed.notes()) is some(feature) { followed.enter("part {feature}") }
+
+  // Her own looks and her answer make no difference to it.
+  var app = plan.quiz()
+  for feature in looks { app.enter("part {feature}") }
+  app.enter("kind {named % plan.rows.size}")
+  review = app.review else panic("the tree was named")
+  expect review.route.map(step => step.seen) == followed.round.observations
+  for at, step in review.route {
+    expect step.left == plan.fitting(followed.notes()[..at + 1]).size
+  }
+}

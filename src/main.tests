@@ -324,3 +324,64 @@ test "a look that found no data can be the best" {
   expect play_winter(with_lime, 7, "?, bark, ?, buds, ?, Elm")
     .contains("3 left bark: smooth best 3 left buds: no data for this tree best")
 }
+
+const maple_route = "The coach's route: 3 left buds: plump and green 2 left branching: opposite "
+  + "1 left bark: ridged Best first look"
+
+test "each verdict gives par, and the coach's route unless she took it" {
+  (lines, opening, has_route) = each(
+    (
+      "?, buds, HINT, branching, help, bark, ?, Norway maple",
+      "Identified! It was Norway maple. You took 3 looks. Par was 3. You had a hint. Your",
+      false,
+    ),
+    (
+      "bark, branching, twigs, buds, Norway maple",
+      "Identified! It was Norway maple. You took 4 looks. Par was 3. Your",
+      true,
+    ),
+    (
+      "buds, buds, flowers, xyz, leaf, bark, Norway maple",
+      "You took 2 looks. Par was 3. Your",
+      true,
+    ),
+    ("buds, twigs, bark, Norway maple", "You took 3 looks. Par was 3. Your", true),
+    ("buds, bark, branching, Norway maple", "You took 3 looks. Par was 3. Your", true),
+    (
+      "buds, Norway maple",
+      "a guess. It was Norway maple. You took 1 look. Par was 3. 2 look",
+      true,
+    ),
+    (
+      "buds, Sycamore",
+      "It was Norway maple, not Sycamore. You took 1 look. Par was 3. 2 look",
+      true,
+    ),
+  )
+  screen = play_winter(guide_csv.built_in, 3, lines)
+  expect screen.contains(opening)
+  expect screen.contains("coach's route") == has_route and screen.contains(maple_route) == has_route
+}
+
+test "par stops where the season can't tell two species apart" {
+  (lines, took) = each(("buds, bark, twigs, English oak", 3), ("buds, bark, English oak", 2))
+  screen = play_winter(guide_csv.built_in, 2, lines)
+  expect screen.contains("Identified! It was Sessile oak, but")
+  expect screen.contains("either name is accepted. You took {took} looks. Par was 2.")
+}
+
+test "par counts looks that ruled nothing out" {
+  expect play_winter(with_lime, 7, "?, bark, ?, buds, ?, Elm").contains("2 looks. Par was 2.")
+}
+
+const only_flowers = "species,flowers\n(seasons),spring\nAsh,purple\nElm,red\n"
+
+test "par is 0 if no look could help, and there's no route" {
+  screen = play_winter(only_flowers, 0, "Elm")
+  expect screen.contains("You took 0 looks. Par was 0.") and not screen.contains("route")
+}
+
+test "a hint isn't held against the next tree" {
+  screen = play_winter(guide_csv.built_in, 3, "?, Norway maple, nAsh")
+  expect screen.contains("You took 0 looks.") and not screen.contains("You had a hint.")
+}

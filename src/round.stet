@@ -71,6 +71,9 @@ fn pick_form(cell: Cell, edit rng: Rng) -> Text? {
   forms[rng.below(forms.size)]
 }
 
+// Returns the same tree in the same season, with empty notes.
+pub fn Round.restarted(self) -> Round { Round { ..self, observations: [] } }
+
 pub fn Round.inspect(edit self, feature: Size) -> Look {
   require feature < @guide.features.size
   claim (result is :out_of_season) == not @guide.features[feature].seasons.has(@season)

@@ -12,11 +12,15 @@ table headline(outcome: Outcome) -> (Str, Style) {
   :mistaken   => ("Not this time.", Style { color: :red, bold: true })
 }
 
-pub fn show(round: Round, verdict: Verdict, review: Review, columns: Int) {
+pub fn show(round: Round, verdict: Verdict, review: Review, had_hint: Bool, columns: Int) {
   ui.panel("The tree in {round.season.name}", padding: (1, 0), () => ui.scroll("verdict", () => {
     ui.column(gap: 1, () => {
       (title, style) = headline(verdict.outcome)
-      ui.styled_text([run(title, style), run(" {explanation(round, verdict)}")])
+      ui.column(() => {
+        ui.styled_text([run(title, style), run(" {explanation(round, verdict)}")])
+        ui.text(par_text(review, had_hint))
+      })
+
       lookalikes(round, verdict.lookalikes, columns)
       coaching(round, review)
     })
@@ -37,6 +41,11 @@ fn explanation(round: Round, verdict: Verdict) -> Text {
   "It was {hidden}. You had already ruled out {named.name()} "
     + "({phrases.cell_text(named.cells[seen.feature])}) when you saw "
     + "{phrases.observation_text(trees, seen)}."
+}
+
+fn par_text(review: Review, had_hint: Bool) -> Text {
+  "You took {review.looks.size.with_noun("look", "looks")}. Par was {review.par()}."
+    + if had_hint { " You had a hint." } else { "" }
 }
 
 fn lookalikes(round: Round, all: [Lookalike], columns: Int) {
@@ -101,13 +110,20 @@ fn lookalike_row(trees: Guide, at: Size, separator: Separator, width: Size) {
   })
 }
 
-// Sets the looks that she took beside the best one to start with.
+// Sets the looks that she took beside the coach's, and the best one to start with.
 fn coaching(round: Round, review: Review) {
   trees = round.guide
   if not review.looks.is_empty() {
     ui.column(() => {
       ui.text("Your looks, starting from {trees.species.size} species:")
       for (step, mark) in review.looks { step_row(trees, step, [run("  "), mark_run(trees, mark)]) }
+    })
+  }
+
+  if not review.route.is_empty() and review.route != review.looks.map(((step, _)) => step) {
+    ui.column(() => {
+      ui.text("The coach's route:")
+      for step in review.route { step_row(trees, step, []) }
     })
   }
 

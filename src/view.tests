@@ -93,7 +93,12 @@ fn words_after(take app: App, keys: Str) -> Text {
 
 test "each verdict is explained" {
   (hidden, keys, expected) = each(
-    (beech, "buds\rbeech\r\r", "Identified! It was Beech. Your observations ruled out every other"),
+    (
+      beech,
+      "buds\rbeech\r\r",
+      "Identified! It was Beech. You took 1 look. Par was 1. "
+        + "Your observations ruled out every other",
+    ),
     (english_oak, "sessile oak\r", "a guess. It was English oak, but nothing that you can see"),
     (beech, "bark\rash\r", "Not this time. It was Beech, not Ash."),
     (beech, "buds\rash\r", "You had already ruled out Ash (black) when you saw buds: pointed."),
@@ -109,7 +114,8 @@ test "each verdict is explained" {
 
 test "lookalikes are listed under the observation that would separate them" {
   expect words_after(app_with(english_oak, :winter), "bark\renglish oak\r").contains(
-    "Accepted, but it was a guess. It was English oak. 3 lookalikes weren't ruled out. "
+    "Accepted, but it was a guess. It was English oak. You took 1 look. Par was 1. "
+      + "3 lookalikes weren't ruled out. "
       + "Look at the buds. On this tree: clustered Ash black Elm round "
       + "No look in winter would help. Come back in summer for the leaf edge. On this tree: lobed "
       + "Sessile oak wavy"
@@ -195,6 +201,7 @@ test "no run of keys breaks the screen, at any size" (choices: List<u8>, columns
 test "the verdict reviews her looks, and says which is best to start with" {
   expect words_after(app_with(beech, :winter), "bark\rbuds\rbeech\r").contains(
     "Your looks, starting from 5 species: 3 left bark: smooth better: buds 1 left buds: pointed best "
+      + "The coach's route: 1 left buds: pointed "
       + "Best first look in winter: buds, which leaves 1.4 species on average."
   )
 }
