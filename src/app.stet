@@ -26,6 +26,7 @@ pub type App {
   pub readonly verdict: Verdict? = none,
   pub readonly review: Review? = none,
   pub readonly outcomes: List<Outcome> = [],
+  pub readonly trees_on_par: Size = 0,
   fixed_season: Season?,
   rng: Rng,
 }
@@ -116,6 +117,7 @@ spec fn App.looks_like(self, other: App) -> Bool {
     and @verdict == other.verdict
     and identical(@review, other.review)
     and @outcomes == other.outcomes
+    and @trees_on_par == other.trees_on_par
     and @typed == other.typed
     and @is_guide_open == other.is_guide_open
     and @guide_page == other.guide_page
@@ -163,9 +165,15 @@ fn App.name_tree(edit self, species: Size) {
   proved require @verdict is none
 
   verdict = @round.name(species)
+  review = coach.review(@round)
   @outcomes.push(verdict.outcome)
+  if is_on_par(verdict.outcome, @had_hint, review) { @trees_on_par += 1 }
   @verdict = verdict
-  @review = coach.review(@round)
+  @review = review
+}
+
+fn is_on_par(outcome: Outcome, had_hint: Bool, review: Review) -> Bool {
+  outcome is :identified and not had_hint and review.looks.size <= review.par()
 }
 
 pub fn App.next_tree(edit self) {

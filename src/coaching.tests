@@ -158,3 +158,30 @@ test "the coach's route is what following the hints takes on this very tree" (
     expect step.left == plan.fitting(followed.notes()[..at + 1]).size
   }
 }
+
+// What she does with one tree: some looks, perhaps a hint, and a name.
+data Turn { looks: Looks, has_hint: Bool, named: u8 }
+type Turns = List<Turn> where it.size <= 4
+
+test "the score counts the trees identified with no hint, in no more looks than par" (
+  plan: Plan,
+  turns: Turns,
+) {
+  var app = plan.quiz(), on_par = 0
+  for turn in turns {
+    var followed = copy app
+    while plan.best_next(followed.notes()) is some(feature) { followed.enter("part {feature}") }
+
+    if turn.has_hint { app.enter("?") }
+    for feature in turn.looks { app.enter("part {feature}") }
+    app.enter("kind {turn.named % plan.rows.size}")
+
+    took = Set.of(turn.looks.filter(feature => plan.out_of_season != feature)).size
+    if app.verdict?.outcome == :identified and not turn.has_hint and took <= followed.notes().size {
+      on_par += 1
+    }
+
+    expect app.trees_on_par == on_par
+    app.next_tree()
+  }
+}

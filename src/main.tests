@@ -385,3 +385,30 @@ test "a hint isn't held against the next tree" {
   screen = play_winter(guide_csv.built_in, 3, "?, Norway maple, nAsh")
   expect screen.contains("You took 0 looks.") and not screen.contains("You had a hint.")
 }
+
+test "a tree is on par if it's identified with no hint, in no more looks than par" {
+  (seed, lines, score) = each(
+    (
+      3,
+      "?, buds, HINT, branching, help, bark, ?, Norway maple",
+      "1 identified (0 on par), 0 guessed",
+    ),
+    (3, "buds, bark, ?, Norway maple", "1 identified (0 on par), 0 guessed"),
+    (3, "bark, branching, twigs, buds, Norway maple", "1 identified (0 on par), 0 guessed"),
+    (3, "buds, buds, flowers, xyz, bark, Norway maple", "1 identified (1 on par), 0 guessed"),
+    (3, "buds, twigs, bark, Norway maple", "1 identified (1 on par), 0 guessed"),
+    (3, "buds, Norway maple", "0 identified (0 on par), 1 guessed"),
+    (2, "buds, bark, twigs, English oak", "1 identified (0 on par), 0 guessed"),
+    (2, "buds, bark, English oak", "1 identified (1 on par), 0 guessed"),
+  )
+  expect play_winter(guide_csv.built_in, seed, lines).contains("{score}, 0 wrong")
+}
+
+test "a tree that needs no look is on par, unless she had a hint on that very tree" {
+  (lines, score) = each(
+    ("Elm", "1 identified (1 on par)"),
+    ("?, Elm", "1 identified (0 on par)"),
+    ("?, Elm, nElm, nAsh", "3 identified (2 on par)"),
+  )
+  expect play_winter(only_flowers, 0, lines).contains(score)
+}

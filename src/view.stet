@@ -37,12 +37,13 @@ pub fn show(edit app: App) {
 
 fn title_bar(app: App) {
   ui.row(gap: 2, padding: (1, 0), style: Style { reverse: true }, () => {
-    ui.label("Ask About the Tree", style: Style { bold: true })
-    ui.spacer()
+    // On a narrow screen, the title gives way to the score.
+    ui.label("Ask About the Tree", style: Style { bold: true }, width: :fill)
     ui.label(score(app))
   })
 }
 
 pub fn score(app: App) -> Text {
-  "{app.tally(:identified)} identified, {app.tally(:guessed)} guessed, {app.tally(:mistaken)} wrong"
+  "{app.tally(:identified)} identified ({app.trees_on_par} on par), "
+    + "{app.tally(:guessed)} guessed, {app.tally(:mistaken)} wrong"
 }

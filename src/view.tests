@@ -51,7 +51,8 @@ test "Escape clears the line" {
 
 test "naming the tree scores it, and n brings another" {
   screen = screen_after(app_with(beech, :winter), "buds\rbeech\rn")
-  expect screen.contains("1 identified, 0 guessed, 0 wrong") and screen.contains("buds       ?")
+  expect screen.contains("1 identified (1 on par), 0 guessed, 0 wrong")
+    and screen.contains("buds       ?")
 }
 
 test "each outcome is counted under its own name" {
@@ -69,7 +70,12 @@ test "each outcome is counted under its own name" {
     _ = render(edit session, edit app)
   }
 
-  expect render(edit session, edit app).contains("1 identified, 2 guessed, 3 wrong")
+  expect render(edit session, edit app).contains("1 identified (1 on par), 2 guessed, 3 wrong")
+}
+
+test "the whole score is in view on a narrow screen" {
+  expect screen_after(app_with(beech, :winter), "", (each(48..=80), 24))
+    .contains("0 identified (0 on par), 0 guessed, 0 wrong")
 }
 
 test "the screen gives away nothing but what was inspected" {
