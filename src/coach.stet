@@ -1,38 +1,13 @@
 // What to look at first and next, what each of the learner's looks was worth, and the par for a
 // tree.
-import ./guide { Forms, Guide, Season }
-import ./odds { Odds }
+import ./guide { Guide, Season }
+import ./odds { Odds, Total }
 import ./round { Observation, Round }
 
 // `average_left` is how many species are still possible after the look, averaged over every tree.
 pub data FirstLook { feature: Size, average_left: F64 }
 
 fn every_species(trees: Guide) -> List<Size> { List.filled_by(trees.species.size, at => at) }
-
-// Returns the look that leaves the fewest species on average, or none if nothing is in season.
-pub fn best_first_look(trees: Guide, season: Season) -> FirstLook? {
-  spec weights = Odds.new(trees)
-  spec all = every_species(trees)
-  claim (result is none) == not trees.features.any(feature => feature.seasons.has(season))
-  claim if result is some(look) { trees.features[look.feature].seasons.has(season) }
-  claim if result is some(look) {
-    identical(look.average_left, weights.average_left(all, look.feature))
-  }
-
-  // No look in season leaves fewer, and a tie goes to the earlier column.
-  claim if result is some(look) {
-    every at, feature in trees.features {
-      if feature.seasons.has(season) {
-        (weights.total_left(all, look.feature), look.feature) <= (weights.total_left(all, at), at)
-      }
-    }
-  }
-
-  odds = Odds.new(trees)
-  possible = every_species(trees)
-  feature = try in_season(trees, season).min_by(at => odds.total_left(possible, at))
-  FirstLook { feature, average_left: odds.average_left(possible, feature) }
-}
 
 fn in_season(trees: Guide, season: Season) -> List<Size> {
   features: List<Size> = List.filled_by(trees.features.size, at => at)
@@ -62,15 +37,16 @@ pub fn Review.par(self) -> Size { @route.size }
 
 // The route tells of the tree, so this is only for one that has been named.
 pub fn review(round: Round) -> Review {
+  start = Coach.new(round.guide, round.season)
   Review {
-    looks: marked_looks(round.guide, round.season, round.observations),
-    route: route(round),
-    first_look: best_first_look(round.guide, round.season),
+    looks: marked_looks(start, round.observations),
+    route: route(start, round.restarted()),
+    first_look: start.best_first_look(),
   }
 }
 
-fn marked_looks(trees: Frozen<Guide>, season: Season, notes: [Observation]) -> List<(Step, Mark)> {
-  var coach = Coach.new(trees, season), looks = List<(Step, Mark)>()
+fn marked_looks(take coach: Coach, notes: [Observation]) -> List<(Step, Mark)> {
+  var looks = List<(Step, Mark)>()
   for seen in notes {
     mark = coach.mark(seen.feature)
     coach.note(seen)
@@ -81,8 +57,8 @@ fn marked_looks(trees: Frozen<Guide>, season: Season, notes: [Observation]) -> L
 }
 
 // Returns the looks that following the hints from the start would take on this very tree.
-fn route(round: Round) -> List<Step> {
-  var coach = Coach.new(round.guide, round.season), replay = round.restarted(), steps = List<Step>()
+fn route(take coach: Coach, take replay: Round) -> List<Step> {
+  var steps = List<Step>()
   while coach.best_next_look() is some(feature) {
     :seen(seen) = replay.inspect(feature) else panic("the best next look is in season")
     coach.note(seen)
@@ -96,13 +72,13 @@ fn route(round: Round) -> List<Step> {
 type Coach {
   trees: Frozen<Guide>,
   season: Season,
-  odds: Odds,
+  odds: Frozen<Odds>,
   notes: List<Observation> = [],
   possible: List<Size>,
 }
 
 fn Coach.new(take trees: Frozen<Guide>, season: Season) -> Coach {
-  Coach { odds: Odds.new(trees), possible: every_species(trees), trees, season }
+  Coach { odds: Frozen.of(Odds.new(trees)), possible: every_species(trees), trees, season }
 }
 
 fn Coach.note(edit self, seen: Observation) {
@@ -110,10 +86,35 @@ fn Coach.note(edit self, seen: Observation) {
   @notes.push(seen)
 }
 
+// Returns the look that leaves the fewest species on average, or none if nothing is in season.
+fn Coach.best_first_look(self) -> FirstLook? {
+  proved require @notes.is_empty()
+  claim (result is none) == not @trees.features.any(feature => feature.seasons.has(@season))
+  claim if result is some(look) { @trees.features[look.feature].seasons.has(@season) }
+  claim if result is some(look) {
+    identical(look.average_left, @odds.average_left(@possible, look.feature))
+  }
+
+  // No look in season leaves fewer, and a tie goes to the earlier column.
+  claim if result is some(look) {
+    every at, feature in @trees.features {
+      if feature.seasons.has(@season) { @rank(look.feature) <= @rank(at) }
+    }
+  }
+
+  feature = try in_season(@trees, @season).min_by(at => @rank(at))
+  FirstLook { feature, average_left: @odds.average_left(@possible, feature) }
+}
+
+// The lower is the better look: the one that leaves fewer species, or else the earlier column.
+fn Coach.rank(self, feature: Size) -> (Total, Size) {
+  (@odds.total_left(@possible, feature), feature)
+}
+
 fn Coach.best_next_look(self) -> Size? {
   ranked = in_season(@trees, @season)
     .filter(at => not @notes.any(seen => seen.feature == at))
-    .map(at => (@odds.total_left(@possible, at), at))
+    .map(at => @rank(at))
     .sorted()
 
   // It's slow to find that a look is useless, so that's asked only until one isn't.
@@ -132,13 +133,13 @@ fn Coach.mark(self, feature: Size) -> Mark {
 // Whether a look would leave all of these species, whichever of them the tree was. It would if
 // those that have data all have the same forms.
 fn is_useless(trees: Guide, possible: [Size], feature: Size) -> Bool {
-  var first: Forms? = none
+  var first: Set<Text>? = none
   for at in possible {
     :one_of(forms) = trees.species[at].cells[feature] else continue
     if first is some(expected) {
-      if forms != expected and Set.of(forms) != Set.of(expected) { return false }
+      if Set.of(forms) != expected { return false }
     } else {
-      first = forms
+      first = Set.of(forms)
     }
   }
 

@@ -2,6 +2,10 @@ import random
 import ./guide_csv
 import ./samples { bark, beech, buds, leaf_edge, small_guide }
 
+fn best_first_look(trees: Guide, season: Season) -> FirstLook? {
+  Coach.new(Frozen.of(trees), season).best_first_look()
+}
+
 test "the best first look depends on the season" {
   // The buds leave both oaks for either oak, and one species for each of the other three.
   expect best_first_look(small_guide(), :winter) == FirstLook { feature: buds, average_left: 1.4 }

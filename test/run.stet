@@ -14,7 +14,7 @@ fn wait_for(terminal: net.Conn, edit screen: tui.Pane, text: Str) {
 }
 
 // Runs the command. Each step has keys to type, and text that should follow.
-fn play(take command: exec.Command, steps: [(Str, Str)]) {
+fn play(take command: exec.Command, steps: [(Str, Str)], time_per_step: Duration = 10s) {
   options = exec.Start {
     input: :terminal,
     output: :terminal,
@@ -28,8 +28,11 @@ fn play(take command: exec.Command, steps: [(Str, Str)]) {
   var screen = tui.Pane.new(80, 24, 0)
   wait_for(terminal, edit screen, "Your notes")
   for (keys, expected) in steps {
+    start = Clock.monotonic()
     terminal.add(keys.bytes)
     wait_for(terminal, edit screen, expected)
+    took = Clock.monotonic() - start
+    if took > time_per_step { panic("it took {took} to show {expected}") }
   }
 
   terminal.add("\x11".bytes)  // Ctrl-Q
@@ -50,9 +53,25 @@ fn large_table() -> Text {
   text + "\n(forms)" + ",form 0 / form 1".repeat(50)
 }
 
+// Returns a table of that size on which the coach has most to do. Each feature tells just one
+// species from the rest, so a route has 50 looks, and each is chosen among nearly every species.
+fn long_route_table() -> Text {
+  var text = "species," + List.filled_by(50, feature => "part {feature}").join(",")
+  for species in 0..2000 {
+    cells = List.filled_by(50, feature => {
+      if species == 1950 + feature { "odd" } else { ["a/b/c", "c/a/b"][species % 2] }
+    })
+
+    text.add("\nkind {species},{cells.join(",")}")
+  }
+
+  text
+}
+
 fn main() {
   program = Env.get("PROGRAM") else panic("PROGRAM isn't set")
   play("{program} --season winter --seed 3", [
+    ("?\r", "Try the buds."),
     ("bark\r", "bark: ridged"),
     ("leaf edge\r", "can't see the leaf edge in winter"),
     ("\t", "Field guide"),
@@ -67,4 +86,18 @@ fn main() {
     ("\tkind 1999\r", "lookalikes weren't ruled out"),
     ("\x1b[F", "Best first look"),
   ])
+
+  io.save("long.csv", long_route_table())
+  looks = List.filled_by(50, at => ("part {49 - at}\r", "part {49 - at}: "))
+  play(
+    "{program} long.csv --season winter --seed 1",
+    [("?\r", "2000 species fit your notes. Try the part 0.")]
+      + looks.map(((keys, expected)) => (keys[..], expected[..]))
+      + [
+        ("?\r", "1950 species fit your notes. No look"),
+        ("kind 0\r", "You took 50 looks. Par was 50."),
+        ("\x1b[F", "Best first look"),
+      ],
+    time_per_step: 1s,
+  )
 }
