@@ -39,6 +39,15 @@ pub type App {
       and @outcomes.last() == verdict.outcome
   }
 
+  // A verdict comes with the coach's review of this very round.
+  claim if @verdict is none { @review is none } else { identical(@review, coach.review(@round)) }
+  claim @trees_on_par <= @outcomes.count(outcome => outcome == :identified)
+
+  // A hint on the screen is the one for her notes, and it's held against this tree.
+  claim if @reply is :hint(hint) {
+    @had_hint and hint == coach.hint(@round.guide, @round.season, @round.observations)
+  }
+
   // What a reply says that she saw is in her notes.
   claim if @reply is :looked(feature, :seen(seen)) {
     seen.feature == feature and @round.observations.has(seen)
@@ -50,6 +59,7 @@ pub fn App.new(take trees: Frozen<Guide>, fixed_season: Season?, seed: Int) -> A
   claim result.round.observations.is_empty()
     and result.verdict is none
     and result.outcomes.is_empty()
+    and not result.had_hint
 
   var rng = random.new(seed)
   App { round: deal(trees, fixed_season, edit rng), fixed_season, rng }
@@ -81,6 +91,20 @@ pub fn App.submit(edit self) {
     } else {
       old @outcomes
     }
+
+  // The tree is on par if it's identified, with no hint, in no more looks than the coach's route.
+  claim if is_heard
+      and @verdict?.outcome == :identified
+      and not old @had_hint
+      and @review is some(review)
+      and @round.observations.size <= review.route.size {
+    @trees_on_par == old @trees_on_par + 1
+  } else {
+    @trees_on_par == old @trees_on_par
+  }
+
+  // Asking for a hint gives one, and nothing else counts as having had one.
+  claim if is_heard and meaning is :hint { @reply is :hint(_) } else { @had_hint == old @had_hint }
 
   // She's shown the feature that she asked for, and any other line leaves the round as it was.
   claim if is_heard and meaning is :exact(:feature(at)) | :partial(:feature(at)) {
@@ -179,6 +203,7 @@ fn is_on_par(outcome: Outcome, had_hint: Bool, review: Review) -> Bool {
 pub fn App.next_tree(edit self) {
   claim @round.observations.is_empty() and @verdict is none and @reply is :welcome
   claim identical(@round.guide, old @round.guide) and @outcomes == old @outcomes
+  claim not @had_hint and @trees_on_par == old @trees_on_par
 
   @round = deal(@round.guide, @fixed_season, edit @rng)
   @reply = :welcome

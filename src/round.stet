@@ -39,10 +39,33 @@ spec fn is_example(form: Text?, cell: Cell) -> Bool {
 }
 
 // The specification's rule: there's data on both sides, and the species doesn't have that form.
-spec fn cannot_have(species: Species, feature: Int, form: Text?) -> Bool {
+pub spec fn cannot_have(species: Species, feature: Int, form: Text?) -> Bool {
   form is some(shown)
     and species.cells.get(feature) is some(:one_of(forms))
     and not forms.has(shown)
+}
+
+// Whether these notes leave the species possible.
+pub spec fn fits(trees: Guide, notes: [Observation], species: Int) -> Bool {
+  trees.species.get(species) is some(found)
+    and not any seen in notes { cannot_have(found, seen.feature, seen.form) }
+}
+
+// Whether some tree of one species would rule out the other.
+pub spec fn might_rule_out(trees: Guide, one: Int, other: Int, feature: Int) -> Bool {
+  trees.species.get(one) is some(tree)
+    and trees.species.get(other) is some(rival)
+    and tree.cells.get(feature) is some(:one_of(forms))
+    and any form in forms { cannot_have(rival, feature, form) }
+}
+
+// Whether the look might leave fewer species than the notes do.
+pub spec fn is_useful(trees: Guide, notes: [Observation], feature: Int) -> Bool {
+  any one in 0..trees.species.size {
+    fits(trees, notes, one) and any other in 0..trees.species.size {
+      fits(trees, notes, other) and might_rule_out(trees, one, other, feature)
+    }
+  }
 }
 
 pub fn Observation.rules_out(self, species: Species) -> Bool {
@@ -72,7 +95,11 @@ fn pick_form(cell: Cell, edit rng: Rng) -> Text? {
 }
 
 // Returns the same tree in the same season, with empty notes.
-pub fn Round.restarted(self) -> Round { Round { ..self, observations: [] } }
+pub fn Round.restarted(self) -> Round {
+  claim identical(result, Round { ..self, observations: [] })
+
+  Round { ..self, observations: [] }
+}
 
 pub fn Round.inspect(edit self, feature: Size) -> Look {
   require feature < @guide.features.size

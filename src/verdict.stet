@@ -95,6 +95,7 @@ pub fn Round.name(self, named: Size) -> Verdict {
     @is_lookalike(species) == result.lookalikes.any(each => each.species == species)
   }
 
+  claim every each in result.lookalikes { each.species < @guide.species.size }
   claim result.lookalikes.all_distinct(each => each.species)
   claim every each in result.lookalikes { @is_sound(each.separator, each.species) }
   claim every each in result.lookalikes { @is_most_useful(each.separator, each.species) }
@@ -119,6 +120,37 @@ pub fn Round.name(self, named: Size) -> Verdict {
   }
 
   Verdict { hidden: @hidden, named, outcome, overlooked: @evidence_against(named), lookalikes }
+}
+
+// Once no look that's left could rule out more, any name that the notes allow is an identification.
+pub proof fn Round.nothing_left_to_learn(self, named: Size) {
+  require fits(@guide, @observations, named)
+  require every at, feature in @guide.features {
+    if feature.seasons.has(@season) and not @observations.any(seen => seen.feature == at) {
+      not is_useful(@guide, @observations, at)
+    }
+  }
+
+  claim @name(named).outcome is :identified
+
+  prove fits(@guide, @observations, @hidden)
+  prove every other in 0..@guide.species.size {
+    if fits(@guide, @observations, other) { not @can_tell_from(other) }
+  } by {
+    prove every at in 0..@forms.size {
+      if @differs_in(other, at) { might_rule_out(@guide, @hidden, other, at) }
+    }
+
+    prove every at in 0..@forms.size {
+      if @differs_in(other, at) {
+        is_useful(@guide, @observations, at) and not @observations.any(seen => seen.feature == at)
+      }
+    }
+  }
+
+  prove every each in @name(named).lookalikes {
+    @is_lookalike(each.species) and fits(@guide, @observations, each.species)
+  }
 }
 
 fn Round.lookalikes(self) -> List<Size> {
