@@ -150,11 +150,7 @@ proof fn narrows(trees: Guide, notes: [Observation], seen: Observation, species:
   claim species.filter(at => fits(trees, notes + [seen], at))
     == species.filter(at => fits(trees, notes, at)).filter(at => fits(trees, [seen], at))
 
-  if species.last() is some(last) {
-    prove fits(trees, notes + [seen], last)
-      == (fits(trees, notes, last) and fits(trees, [seen], last))
-    narrows(trees, notes, seen, species[..species.size - 1])
-  }
+  if species.last() is some(last) { narrows(trees, notes, seen, species[..species.size - 1]) }
 }
 
 // Returns the look that leaves the fewest species on average, or none if nothing is in season.
@@ -237,9 +233,7 @@ fn Coach.mark(self, feature: Size) -> Mark {
 fn Coach.is_useless(self, feature: Size) -> Bool {
   claim result == not is_useful(@trees, @notes, feature)
 
-  prove every at in 0..@trees.species.size { @possible.has(at) == fits(@trees, @notes, at) } by {
-    prove every_species(@trees)[at] == at
-  }
+  prove every at in 0..@trees.species.size { @possible.has(at) == fits(@trees, @notes, at) }
 
   have_same_forms(@trees, @possible, feature)
 }

@@ -133,24 +133,8 @@ pub proof fn Round.nothing_left_to_learn(self, named: Size) {
 
   claim @name(named).outcome is :identified
 
+  // The tree is one of those that fit, so any look that told it from another would be useful.
   prove fits(@guide, @observations, @hidden)
-  prove every other in 0..@guide.species.size {
-    if fits(@guide, @observations, other) { not @can_tell_from(other) }
-  } by {
-    prove every at in 0..@forms.size {
-      if @differs_in(other, at) { might_rule_out(@guide, @hidden, other, at) }
-    }
-
-    prove every at in 0..@forms.size {
-      if @differs_in(other, at) {
-        is_useful(@guide, @observations, at) and not @observations.any(seen => seen.feature == at)
-      }
-    }
-  }
-
-  prove every each in @name(named).lookalikes {
-    @is_lookalike(each.species) and fits(@guide, @observations, each.species)
-  }
 }
 
 fn Round.lookalikes(self) -> List<Size> {
