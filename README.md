@@ -1,5 +1,5 @@
 # Ask About the Tree
-A terminal quiz for beginning naturalists. A tree is hidden, and you type what you'd inspect, such as `bark`, `leaf edge` or `buds`. The season limits what you can see, and trees of one species vary. When you name it, you're shown the lookalikes that you didn't rule out, the observation that would separate each, and the best thing to look at first.
+A terminal quiz for beginning naturalists. A tree is hidden, and you type what you'd inspect, such as `bark`, `leaf edge` or `buds`. The season limits what you can see, and trees of one species vary. When you name it, you're shown the lookalikes that you didn't rule out, the observation that would separate each, and how well you chose your looks.
 
     stet build
     tmp/main
@@ -8,11 +8,25 @@ A terminal quiz for beginning naturalists. A tree is hidden, and you type what y
 | Key | What it does |
 |-|-|
 | Enter | Inspects the feature that you typed, or names the tree. Part of a name will do |
+| `?`, then Enter | Gives a hint. So do `hint` and `help`, unless that's a name in the table |
 | Tab | Opens or closes the field guide. Up and Down choose a page, and Left and Right scroll it |
 | Esc | Clears the line |
 | Page Up, Page Down | Scroll long notes or a long verdict |
 | n | After a verdict, brings the next tree |
 | Ctrl-Q or Ctrl-C | Quits |
+
+## Hints and par
+A hint says how many species fit your notes, and gives the best next look: the one that would leave the fewest on average. When no look could rule out more, it tells you to name the tree.
+
+The verdict marks each of your looks by what you knew before it, and not by how it turned out:
+
+| Mark | What it means |
+|-|-|
+| `best` | It was the best next look, or as good |
+| `better: buds` | It might have helped, but the buds would have left fewer on average |
+| `wasted` | It couldn't have ruled anything out |
+
+The coach's route is the looks that following the hints would have taken on this very tree, and par is their number. A tree is on par if you identify it with no hint, in no more looks than par. A repeated look doesn't count, and nor does a request that's unknown, ambiguous or out of season.
 
 ## Your own trees
 Sixteen trees of Britain and northern Europe are built in, with simplified descriptions. To change them, save the table, edit it in a spreadsheet or a text editor, and pass it back:
@@ -40,7 +54,8 @@ A table has a column for each feature and a row for each species:
 - Without a `(forms)` row, any other wording is taken as a form, just as it's spelled, so `double toothed` and `double-toothed` rule each other out. A feature's page in the field guide shows any that were spelled in two ways. The built-in table has the row, so a printed copy is checked from the start.
 - `/` and `or` always split a cell's forms, so write `0.5 inch` for `1/2 inch`.
 - Commas in the headings of a semicolon table can make it be misread, so avoid them. So can semicolons in the headings of a comma table, or either in those of a table with tabs.
-- The typed line needs a terminal of seven rows.
+- The typed line needs a terminal of seven rows, and the whole score needs about 50 columns.
+- On 2,000 species by 50 features, a hint or a verdict comes within a second. The time grows with the number of forms, so with more than about a dozen in every cell, a verdict can take longer.
 
 ## What's proved
 The proofs are about calls that return, so they don't rule out a panic.
@@ -54,12 +69,19 @@ The proofs are about calls that return, so they don't rule out a panic.
 - Of the observations that could be given, it's the one that excludes the most lookalikes, and a tie goes to the earlier column.
 - An accepted name counts as identified just when no remaining lookalike could be excluded this season.
 - A line that's understood as a feature inspects that feature, and one that's understood as a species' whole name is judged and scored, once. Any other leaves the tree, the notes and the score as they were. Understanding the line is only tested.
-- There's a best first look whenever a feature is in season. It's the one in season with the lowest average, and a tie goes to the earlier column. Working out the averages is only tested.
+- There's a best first look whenever a feature is in season. It's the one in season with the lowest average, and a tie goes to the earlier column. Working out and comparing the averages is only tested.
+
+**The coach,** with the same exception for the averages:
+- A hint gives the number of species that your notes allow. Its look is in season, not yet inspected and not useless, and no other such look has a lower average. A tie goes to the earlier column. It tells you to name the tree just when there's no such look.
+- Following a hint uses up a feature, so the hints come to an end. Any name that your notes then allow is an identification.
+- A hint is worked out from the table, the season and your notes alone. Asking changes neither the tree nor the notes.
+- The verdict's review has each of your looks, in order. One is `wasted` just when it was useless, given the notes that you had before it. Given a set of notes, any other is `best` just when it ties with the best next look, and otherwise names that look. That the review uses the right notes for those two marks is only tested.
+- The count of trees on par rises just when a tree is identified, with no hint on that tree, in no more looks than the coach's route has. Working out the route is only tested.
 
 These stop at the quiz's state. Drawing it on the screen is only tested.
 
 **Keeping the tree hidden:**
-- The two calls that tell of the tree, a look and a verdict, are made only for a submitted line. The view submits a line only when the input reports Enter.
+- The two calls that tell of the tree, a look and a verdict, are made only for a submitted line. That includes the looks on the coach's route. The view submits a line only when the input reports Enter.
 - Suppose that two trees have looked alike so far, and the same line is entered for each. Unless it names the tree, or leaves different notes, all the fields that a screen can read are still alike.
 
 That doesn't cover a new way to ask about the tree, or a screen that compares a whole round with one of its own. So the screens themselves are compared in tests.
@@ -76,12 +98,13 @@ These take the CSV parser, tidying a cell, splitting it into parts, dropping its
 
 ## What's only tested
 - **From a table's text to the verdict.** Generated tables are written in varied spellings and layouts, and rounds on them are compared with a plain model. That covers the seasons row too.
+- **The coaching.** On generated tables, the hints, the marks, the route and the trees on par are compared with a slow model that tries every tree.
 - **That the `(forms)` row doesn't change play.** Generated tables, and the built-in one, give the same guide with the row as without it.
 - **Refusals.** Each kind of mistake is tried, and slips in a species' row of a generated table have to be reported at their line, as do a form that isn't listed and a mislabelled or repeated row about the features.
 - **How a cell is written.** Invisible characters change nothing, punctuation doesn't turn missing data into a form, and a list gives just its forms or is refused, in each of the styles that are tried. A line break is refused just when it's inside a form, and a name stays whole inside its brackets.
 - **That the screens don't give the tree away.** The same keys are pressed for trees that differ only in what wasn't inspected, in every season, and the text, styles and cursor have to match.
 - **What the screens show,** including every lookalike under its observation, each count of the score under its own name, and the notes and the field guide's pages against the table. Forms have to stay in view beside long names, from 40 columns up.
 - Understanding what you type, the averages and the counts in the review, that trees are drawn evenly, and the command line.
-- The built program is played on a real terminal, including on a table of 2,000 species.
+- The built program is played on a real terminal, including on tables of 2,000 species. With a route of 50 looks, each hint and the verdict have to come within a second.
 
 That a guide has a species, with a name and a cell for each feature, is a condition on its type, which is checked at run time wherever the compiler can't prove it. The built-in descriptions haven't been checked by a botanist.
