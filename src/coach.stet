@@ -2,7 +2,7 @@
 // tree.
 import ./guide { Guide, Season }
 import ./odds { Odds, Total }
-import ./round { Observation, Round, cannot_have, fits, is_useful, might_rule_out }
+import ./round { Observation, Round, fits, is_useful, might_rule_out }
 
 // `average_left` is how many species are still possible after the look, averaged over every tree.
 pub data FirstLook { feature: Size, average_left: F64 }

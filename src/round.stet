@@ -39,7 +39,7 @@ spec fn is_example(form: Text?, cell: Cell) -> Bool {
 }
 
 // The specification's rule: there's data on both sides, and the species doesn't have that form.
-pub spec fn cannot_have(species: Species, feature: Int, form: Text?) -> Bool {
+spec fn cannot_have(species: Species, feature: Int, form: Text?) -> Bool {
   form is some(shown)
     and species.cells.get(feature) is some(:one_of(forms))
     and not forms.has(shown)
