@@ -39,7 +39,7 @@ None.
 - The best first look is the one in season that leaves the fewest species on average. Averages are compared exactly, and a tie goes to the earlier column. It's given even if it's useless.
 - The best next look is worked out in the same way, among the species that her notes haven't ruled out and the features that she hasn't inspected. Each of those species is equally likely, and so is each of its forms. One with no data for the feature would leave them all.
 - A look is useless if it would leave them all, whichever of them the tree was. If only useless looks remain, or none, there's no best next look, and a hint says to name the tree. That counts as a hint too.
-- `hint` and `help` are read as names are, ignoring case and punctuation, but only as the whole line. A `?` has to stand alone. A feature or a species with `hint` or `help` as one of its whole names keeps that word.
+- `hint` and `help` are read as names are, ignoring case and punctuation, but only as the whole line. A `?` has to stand alone, so `Beech?` names the tree. A feature or a species with `hint` or `help` as one of its whole names keeps that word.
 - Each look is marked by the notes that she had before it, and never by how it turned out: `wasted` if it was useless, else `best` if it was or tied with the best next look, and else with the better look.
 - The coach's route is the looks that following the hints from the start would take on this very tree, and par is their number. It's left out if it's empty, or if she took the same looks in the same order.
 - A repeated look, a hint, and a request that's unknown, ambiguous or out of season aren't looks.

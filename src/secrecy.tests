@@ -78,7 +78,7 @@ const keys: [Str] = [
   "fruit\r",
   "oak\r",
   "roots\r",
-  "?\r",
+  "hint\r",
   "sess\r",
   "\x1b",
   "\t",

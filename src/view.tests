@@ -45,6 +45,12 @@ test "the opening message says how to get a hint, even on a narrow screen" {
   expect wording.tidy(screen).contains("Enter ? for a hint.")
 }
 
+test "a ? after a name that was filled in is part of that name, unless the line is cleared" {
+  app = app_with(beech, :winter)
+  expect screen_after(app, "bee\r?\r").contains("It was Beech.")
+  expect screen_after(app, "bee\r\x1b?\r").contains("5 species fit your notes.")
+}
+
 test "Escape clears the line" {
   expect screen_after(app_with(beech, :winter), "roots\x1bbuds\r").contains("buds: pointed")
 }
