@@ -1,7 +1,8 @@
 # Notes
 
 ## Open questions
-None.
+- Should a row say `no data` even where that gives the tree away? The ticket asks for it wherever a look would find no data, but doesn't lift rule 6. With the built-in table in autumn, `no data` beside the fruit would name Wild cherry before any look. So rule 6 is kept, and such a row says `?` until her notes settle it. She can still spend a look on one of those.
+- Should a hint pass over a row that says `no data`? The ticket keeps hints and par as they are, and they count every species that isn't ruled out. So where her notes settle a row only by which species have data, a hint can still suggest it.
 
 ## Rules that must always hold
 1. A species is ruled out only by something that I saw and that it can't have. Missing data never rules it out.
@@ -15,6 +16,8 @@ None.
 9. A table that's accepted with its `(forms)` row plays just as it does without it. The one exception is a heading that misleads the guess at the separator, as README.md's limits say.
 10. A hint depends only on the table, the season and my notes. Two trees that have looked alike so far get the same hint, and asking changes neither the tree nor my notes.
 11. Whatever I've looked at already, following the hints ends in my being told to name the tree. Any name that my notes then allow is "Identified!".
+12. A row of my notes never says `no data` where a look would have shown me a form.
+13. A row that says `no data` isn't a look. My verdict and score come from the tree and the lines that I entered, whatever the rows say.
 
 ## Other rules
 - The species, the season and each varying form are drawn evenly, and afresh for each tree, so a species can come up twice running.
@@ -22,6 +25,7 @@ None.
 - A right name on too little evidence is accepted as a guess, which is scored apart from an identification.
 - A feature's seasons hold for every species, so an evergreen's leaves are hidden in winter if the others' are.
 - Where the table has no data for the hidden tree's feature, the look says so, and rules nothing out. It never shows a made-up form.
+- A feature that's in season and not yet inspected says `no data` just when a look would find none on every tree that could have given her notes. Such a tree's species has each form that she saw, and has no data where she found none. That rules no species out, for a hint or a verdict.
 - `n/a`, `unknown`, `not known`, `not recorded` and `no data` also mean missing data, however they're punctuated, and so does punctuation alone, such as a dash, `...` or `*`. `missing`, `none` and symbols such as `+` are ordinary forms. A cell is refused if it has missing data or a `?` beside a form, as in `smooth / unknown` or `smooth (n/a)`.
 - Characters that can't be seen, such as a zero-width space or a soft hyphen, are dropped from the table and ignored in a typed line.
 - `and/or` separates forms as `or` does. A list that can't be split for sure is refused: one that starts with `either`, one that's split inside brackets, and one with a stray `or` or `and` beside a `/`.
