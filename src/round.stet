@@ -1,6 +1,6 @@
 // One hidden tree, and what the learner has seen of it. The tree is private to this module, and
 // only `inspect` and `name` tell of it. Claims in main.stet keep the screens from calling those.
-part verdict
+part gaps, verdict
 
 import random { Rng }
 import ./guide { Cell, Guide, Season, Species }

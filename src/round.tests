@@ -133,3 +133,21 @@ test "an identification needs no look that the learner couldn't take" (seed: u8)
 
   expect round.name(hidden).outcome == :identified
 }
+
+test "a gap is known once every tree that could have given the notes has it" {
+  trees = guide_csv.read("""
+    species,bark,buds,scent
+    Ash,smooth / ridged,?,?
+    Elm,ridged / scaly,brown,?
+    Lime,?,red,?
+    """)
+  expect known_gaps(trees, []) == [false, false, true]
+
+  (form, gaps): (Text?, List<Bool>) = each(
+    ("smooth", [false, true, true]),  // The lime isn't ruled out, but it would have shown no bark.
+    ("ridged", [false, false, true]),
+    ("scaly", [false, false, true]),
+    (none, [true, false, true]),
+  )
+  expect known_gaps(trees, [Observation { feature: bark, form }]) == gaps
+}
