@@ -3,7 +3,7 @@ import random { Rng }
 import ./coach { Hint, Review }
 import ./guide { Guide, Season }
 import ./request { Topic }
-import ./round { Look, Outcome, Round, Verdict }
+import ./round { Look, Outcome, Round, Verdict, known_gaps }
 
 // The answer to the last line that was entered.
 pub type Reply =
@@ -15,12 +15,14 @@ pub type Reply =
   | unknown(Text)
 
 // `verdict` and `review` are none until the tree is named. `outcomes` has one for each tree that
-// has been.
+// has been. `gaps` says which features are known to have no data. It's worked out at each look,
+// since a screen is drawn at every key.
 pub type App {
   pub typed: Text = "",
   pub is_guide_open: Bool = false,
   pub guide_page: Size = 0,  // a position in `request.topics`
   pub readonly round: Round,
+  pub readonly gaps: List<Bool>,
   pub readonly reply: Reply = :welcome,
   pub readonly had_hint: Bool = false,  // on this tree
   pub readonly verdict: Verdict? = none,
@@ -48,6 +50,9 @@ pub type App {
     @had_hint and hint == coach.hint(@round.guide, @round.season, @round.observations)
   }
 
+  // The gaps are the ones for her notes as they stand, whichever tree this is.
+  claim @gaps == known_gaps(@round.guide, @round.observations)
+
   // What a reply says that she saw is in her notes.
   claim if @reply is :looked(feature, :seen(seen)) {
     seen.feature == feature and @round.observations.has(seen)
@@ -62,7 +67,7 @@ pub fn App.new(take trees: Frozen<Guide>, fixed_season: Season?, seed: Int) -> A
     and not result.had_hint
 
   var rng = random.new(seed)
-  App { round: deal(trees, fixed_season, edit rng), fixed_season, rng }
+  App { gaps: known_gaps(trees, []), round: deal(trees, fixed_season, edit rng), fixed_season, rng }
 }
 
 // Each draw ignores the earlier ones, so that they give no clue to it.
@@ -136,6 +141,7 @@ spec fn App.looks_like(self, other: App) -> Bool {
   identical(@round.guide, other.round.guide)
     and @round.season == other.round.season
     and @round.observations == other.round.observations
+    and @gaps == other.gaps
     and @reply == other.reply
     and @had_hint == other.had_hint
     and @verdict == other.verdict
@@ -175,6 +181,7 @@ fn App.inspect(edit self, feature: Size) {
   proved require @verdict is none
 
   @reply = :looked(feature, @round.inspect(feature))
+  @gaps = known_gaps(@round.guide, @round.observations)
 
   // The guide next opens at this feature. The features are its first pages.
   @guide_page = feature
@@ -206,6 +213,7 @@ pub fn App.next_tree(edit self) {
   claim not @had_hint and @trees_on_par == old @trees_on_par
 
   @round = deal(@round.guide, @fixed_season, edit @rng)
+  @gaps = known_gaps(@round.guide, @round.observations)
   @reply = :welcome
   @had_hint = false
   @verdict = none

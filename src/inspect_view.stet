@@ -18,7 +18,7 @@ const min_notes_columns = 48
 pub fn show(edit app: App) {
   ui.with_size((columns, _) => ui.row(height: :fill, () => {
     has_picture = columns >= min_notes_columns + picture.columns
-    notes(app.round, if has_picture { columns - picture.columns } else { columns })
+    notes(app.round, app.gaps, if has_picture { columns - picture.columns } else { columns })
     if has_picture { picture.show(app.round.season) }
   }))
 
@@ -36,7 +36,7 @@ pub fn show(edit app: App) {
   if not app.typed.is_empty() and ui.is_pressed(:escape, help: "clear") { app.typed.clear() }
 }
 
-fn notes(round: Round, columns: Int) {
+fn notes(round: Round, gaps: [Bool], columns: Int) {
   features = round.guide.features
   name_width = phrases.name_column(features.map(feature => feature.name()), columns)
   ui.panel("Your notes on a tree in {round.season.name}", width: :fill, padding: (1, 0), () => {
@@ -46,12 +46,15 @@ fn notes(round: Round, columns: Int) {
       if round.observations.first_where(seen => seen.feature == at) is some(seen) {
         ui.text(feature.name(), width: width)
         ui.text(phrases.form_text(seen), style: strong, width: :fill)
-      } else if feature.is_visible_in(round.season) {
-        ui.text(feature.name(), width: width)
-        ui.label("?")
-      } else {
+      } else if not feature.is_visible_in(round.season) {
         ui.text(feature.name(), style: faint, width: width)
         ui.label("not in {round.season.name}", style: faint)
+      } else if gaps[at] {
+        ui.text(feature.name(), style: faint, width: width)
+        ui.label("no data", style: faint)
+      } else {
+        ui.text(feature.name(), width: width)
+        ui.label("?")
       }
     }))
   })

@@ -56,11 +56,13 @@ test "the learner's own table and season are used" {
 }
 
 // Returns what the terminal showed just before the program left its full screen.
-fn last_screen() -> Text {
+fn last_frame() -> tui.Frame {
   var pane = tui.Pane.new(80, 24, 0)
   _ = pane.push(Stdout.out.cut_bytes("\x1b[?1049l").0)
-  pane.frame(0).text()
+  pane.frame(0)
 }
+
+fn last_screen() -> Text { last_frame().text() }
 
 test "a seed chooses the season and the tree" {
   run_as_written()
@@ -411,4 +413,78 @@ test "a tree that needs no look is on par, unless she had a hint on that very tr
     ("?, Elm, nElm, nAsh", "3 identified (2 on par)"),
   )
   expect play_winter(only_flowers, 0, lines).contains(score)
+}
+
+const no_scent = """
+  species,bark,buds,flowers,scent
+  (seasons),all,all,spring,all
+  Ash,smooth,black,?,?
+  Elm,ridged,brown,unknown,
+  """
+
+// Returns the rows of the notes that were left on the screen, with each faint word in brackets.
+fn last_notes() -> List<Text> {
+  var rows = List<Text>()
+  for runs in last_frame().runs()[2..] {  // below the title and the panel's top
+    words = runs.flat_map(run => run.text.words().map(word => {
+      if run.style.dim and word != "│" { "[{word}]" } else { "{word}" }
+    }))
+
+    line = words.join(" ")
+    inside = line.split_text("│").get(1) else break
+    if not inside.is_blank() { rows.push(wording.tidy(inside)) }
+  }
+
+  rows
+}
+
+const winter_notes: List<Text> = [
+  "bark ?",
+  "buds ?",
+  "[flowers] [not] [in] [winter]",
+  "[scent] [no] [data]",
+]
+
+test "a row says faintly that there's no data, unless it's out of season" {
+  _ = play(no_scent + each("", "\n(forms),,,,sweet / sour"), "--season winter --seed 1", "")
+  expect last_notes() == winter_notes
+}
+
+test "a row says that there's no data once it's in season" {
+  _ = play(no_scent + each("", "\n(forms),,,,sweet / sour"), "--season spring --seed 1", "")
+  expect last_notes() == ["bark ?", "buds ?", "[flowers] [no] [data]", "[scent] [no] [data]"]
+}
+
+test "rows that say no data don't change the hint" {
+  expect play(no_scent, "--season spring --seed 1", "?\r")
+    .contains("2 species fit your notes. Try the bark.")
+}
+
+test "a row that says no data isn't a look" {
+  screen = play_winter(no_scent, 1, "bark, Elm")
+  expect screen.contains("Identified! It was Elm. You took 1 look. Par was 1.")
+  expect screen.contains("1 identified (1 on par)") and not screen.contains("scent")
+}
+
+test "the next tree's notes say where there's no data too" {
+  _ = play(no_scent, "--season winter --seed 1", "bark\rElm\rn")
+  expect last_notes() == winter_notes
+}
+
+test "a feature whose row says no data can still be inspected" {
+  expect play_winter(no_scent, 1, "scent")
+    .contains("scent: no data for this tree That rules nothing out.")
+  expect last_notes()[3] == "scent no data for this tree"
+}
+
+test "a look at a row that says no data is counted and marked" {
+  screen = play_winter(no_scent, 1, "scent, bark, Elm")
+  expect screen.contains("You took 2 looks. Par was 1.")
+  expect screen.contains("scent: no data for this tree wasted")
+}
+
+test "a form that every species has is data, even if it's none" {
+  (keys, thorns) = each(("", "?"), ("thorns\r", "none"))
+  _ = play("species,bark,thorns\nAsh,smooth,none\nElm,ridged,none\n", "--seed 1", keys)
+  expect last_notes() == ["bark ?", "thorns {thorns}"]
 }

@@ -361,10 +361,16 @@ test "the notes have each look beside its own feature, and say what's in season"
   app = after_looks(seed, looks)
   season = app.round.season
   rows = panel_rows(screen_after(app, ""), 0)
+  alike = app.round.guide.species.filter(species => app.round.observations.all(seen => {
+    :one_of(forms) = species.cells[seen.feature] else return seen.form is none
+    forms.any(form => seen.form == form)
+  }))
+
   for at, feature in app.round.guide.features {
     note = match app.round.observations.filter(seen => seen.feature == at) {
       [seen] => seen.form else "no data for this tree"
-      else => if feature.seasons.has(season) { "?" } else { "not in {season.name}" }
+      _ if not feature.seasons.has(season) => "not in {season.name}"
+      else => if alike.all(species => species.cells[at] is :missing) { "no data" } else { "?" }
     }
 
     expect rows[at] == "{feature.name()} {note}"
