@@ -3,7 +3,7 @@ import random { Rng }
 import ./coach { Hint, Review }
 import ./guide { Guide, Season }
 import ./request { Topic }
-import ./round { Look, Outcome, Round, Verdict, known_gaps }
+import ./round { Look, Outcome, Round, Verdict, are_gaps, known_gaps }
 
 // The answer to the last line that was entered.
 pub type Reply =
@@ -51,7 +51,7 @@ pub type App {
   }
 
   // The gaps are the ones for her notes as they stand, whichever tree this is.
-  claim @gaps == known_gaps(@round.guide, @round.observations)
+  claim are_gaps(@gaps, @round.guide, @round.observations)
 
   // What a reply says that she saw is in her notes.
   claim if @reply is :looked(feature, :seen(seen)) {
@@ -168,6 +168,14 @@ pub fn keeps_secret(edit one: App, edit other: App) -> ProofOnly<Bool> fails not
         or one.looks_like(other)
     }
   )
+}
+
+// The harm: she's warned off a look that would have shown her a form.
+pub proof fn gaps_hide_no_form(app: App, feature: Size) {
+  require feature < app.round.guide.features.size
+  claim if inspected(app.round, feature) returns looked {
+    if app.gaps[feature] and looked.1 is :seen(seen) { seen.form is none }
+  }
 }
 
 // Returns the round after a look at this feature, and what the look showed. It's for claims, which

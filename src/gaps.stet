@@ -9,15 +9,19 @@ spec fn could_give(species: Species, notes: [Observation]) -> Bool {
   }
 }
 
-// Returns, for each feature, whether a look would find no data on every tree that could have given
-// these notes. This isn't given the round, since a gap that only some of them have is a clue.
-pub fn known_gaps(trees: Guide, notes: [Observation]) -> List<Bool> {
-  claim result.size == trees.features.size
-  claim every feature, is_gap in result {
+// Whether `gaps` marks just the features with no data on any tree that could have given the notes.
+pub spec fn are_gaps(gaps: [Bool], trees: Guide, notes: [Observation]) -> Bool {
+  gaps.size == trees.features.size and every feature, is_gap in gaps {
     is_gap == every species in trees.species {
-      if could_give(species, notes) { species.cells[feature] is :missing }
+      if could_give(species, notes) { species.cells.get(feature) is some(:missing) }
     }
   }
+}
+
+// Returns, for each feature, whether a look is known to find no data. This isn't given the round,
+// since a gap of the hidden tree's own would be a clue to it.
+pub fn known_gaps(trees: Guide, notes: [Observation]) -> List<Bool> {
+  claim are_gaps(result, trees, notes)
 
   var gaps = List.filled(trees.features.size, true)
   for done, species in trees.species {

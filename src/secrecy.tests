@@ -5,6 +5,7 @@ import extra/tui { Run }
 import ./app { App }
 import ./guide { Guide, Season }
 import ./guide_csv
+import ./samples { dealing }
 import ./view
 
 // The keys inspect the bark, which is the same on every tree, and the buds, on which there's no
@@ -114,4 +115,11 @@ test "no run of keys gives a clue, at any size" (
     choices.map(choice => keys[choice % keys.size]),
     (if is_narrow { 40 } else { 100 }, if is_short { 10 } else { 24 }),
   )
+}
+
+test "a gap in just one of the species that have looked alike gives no clue" {
+  trees =
+    Frozen.of(guide_csv.read("species,bark,scent\nAsh,smooth,?\nElm,smooth,sweet\nYew,scaly,?"))
+  quizzes = [dealing(trees, 0, :winter), dealing(trees, 1, :winter)]
+  expect_no_clue(quizzes, ["bark\r", "hint\r"], (80, 24))
 }

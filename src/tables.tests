@@ -3,12 +3,15 @@
 import csv
 import random { Rng }
 import unicode
+import extra/term_ui as ui
 import ./app { App }
 import ./coach
 import ./guide { Season }
 import ./guide_csv { BadTable, Mistake }
 import ./request
 import ./round { Outcome }
+import ./view
+import ./wording
 
 const feature_names: [Str] = ["bark", "leaf edge", "buds"]
 const species_names: [Str] = ["Ash", "Beech", "Elm", "Père David's maple", "Yew"]
@@ -154,6 +157,64 @@ test "a round follows the table as it was written" (
       } else {
         :guessed
       }
+  }
+}
+
+// Returns what each tree that can be dealt would show, feature by feature.
+fn Plan.every_tree(self) -> List<List<Text?>> {
+  var trees = List<List<Text?>>()
+  for species in 0..@rows.size {
+    for bark in @showings(species, 0) {
+      for edge in @showings(species, 1) {
+        for buds in @showings(species, 2) { trees.push([bark, edge, buds]) }
+      }
+    }
+  }
+
+  trees
+}
+
+fn Plan.showings(self, species: Int, feature: Int) -> List<Text?> {
+  forms = @forms(species, feature)
+  if forms.is_empty() { [none] } else { forms.map(form => some(form)) }
+}
+
+fn words_on_screen(take app: App) -> Text {
+  var session = ui.Session.new((60, 16))
+  frame = session.render((edit provider) => with ui.View = edit provider { view.show(edit app) })
+  wording.tidy(frame.text())
+}
+
+test "a row says no data just when no tree that has looked like this one would show a form" (
+  plan: Plan,
+  season: Season,
+  seed: u8,
+  turns: [Looks; 2],
+) {
+  var app = plan.quiz(season, seed)
+  for looks in turns {
+    var alike = plan.every_tree()
+    for feature in looks {
+      app.enter(feature_names[feature])
+      if app.reply is :looked(_, :seen(seen)) { alike.retain(tree => tree[feature] == seen.form) }
+    }
+
+    screen = words_on_screen(app)
+    for feature, name in feature_names {
+      note: Text = if not plan.is_in_season(feature, season) {
+        "not in {season.name}"
+      } else if looks.any(look => look == feature) {
+        peek(app, feature) else "no data for this tree"
+      } else if alike.all(tree => tree[feature] is none) {
+        "no data"
+      } else {
+        "?"
+      }
+
+      expect screen.contains("│ {name} {note} │")
+    }
+
+    app.next_tree()
   }
 }
 

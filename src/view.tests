@@ -418,3 +418,15 @@ test "each species' page has its own row of the table" {
     expect rows[feature] == "{trees.features[feature].name()} {forms}"
   }
 }
+
+test "a row says no data once her notes settle it, though a hint may still suggest it" {
+  trees = guide_csv.read("tree,bark,scent\nAsh,smooth,?\nElm,?,sweet\nLime,?,sour")
+  app = dealing(Frozen.of(trees), 0, :winter)
+  (keys, expected) = each(
+    ("", "scent ?"),
+    ("bark\r", "scent no data"),
+    ("bark\r?\r", "3 species fit your notes. Try the scent."),
+    ("bark\rash\rn", "scent ?"),
+  )
+  expect words_after(app, keys).contains(expected)
+}
