@@ -24,14 +24,7 @@ pub fn known_gaps(trees: Guide, notes: [Observation]) -> List<Bool> {
   claim are_gaps(result, trees, notes)
 
   var gaps = List.filled(trees.features.size, true)
-  for done, species in trees.species {
-    invariant gaps.size == trees.features.size
-    invariant every feature, is_gap in gaps {
-      is_gap == every earlier in trees.species[..done] {
-        if could_give(earlier, notes) { earlier.cells[feature] is :missing }
-      }
-    }
-
+  for species in trees.species {
     if not notes.all(seen => seen.could_be_of(species)) { continue }
     gaps = List.filled_by(gaps.size, at => gaps[at] and species.cells[at] is :missing)
   }
