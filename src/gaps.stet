@@ -25,8 +25,10 @@ pub fn known_gaps(trees: Guide, notes: [Observation]) -> List<Bool> {
 
   var gaps = List.filled(trees.features.size, true)
   for species in trees.species {
-    if not notes.all(seen => seen.could_be_of(species)) { continue }
-    gaps = List.filled_by(gaps.size, at => gaps[at] and species.cells[at] is :missing)
+    in_common = List.filled_by(gaps.size, at => gaps[at] and species.cells[at] is :missing)
+
+    // Comparing forms is slow, so that's only done for a species that would fill a gap.
+    if in_common != gaps and notes.all(seen => seen.could_be_of(species)) { gaps = in_common }
   }
 
   gaps
