@@ -15,6 +15,19 @@ A terminal quiz for beginning naturalists. A tree is hidden, and you type what y
 | n | After a verdict, brings the next tree |
 | Ctrl-Q or Ctrl-C | Quits |
 
+## Your notes
+Until you inspect a feature, its row says one of these:
+
+| Row | What it means |
+|-|-|
+| `?` | A look might show you a form |
+| `no data`, faint | The table has a gap here, so a look would only answer "no data for this tree" |
+| `not in winter`, faint | It can't be seen this season, data or no data |
+
+A row that says `no data` isn't a look, and costs nothing. You can still ask for it, and that counts like any other look.
+
+The notes never give the tree away, so a row says `no data` only when every tree that could have given your notes has that gap. An empty column says so from the start. A gap in just some species says `?` until your looks have narrowed the tree to those, so a `?` can still turn out to have no data. Hints don't go by these rows, and can suggest one that says `no data`.
+
 ## Hints and par
 A hint says how many species fit your notes, and gives the best next look: the one that would leave the fewest on average. When no look could rule out more, it tells you to name the tree.
 
@@ -78,6 +91,10 @@ The proofs are about calls that return, so they don't rule out a panic.
 - The verdict's review has each of your looks, in order. One is `wasted` just when it was useless, given the notes that you had before it. Given a set of notes, any other is `best` just when it ties with the best next look, and otherwise names that look. That the review uses the right notes for those two marks is only tested.
 - The count of trees on par rises just when a tree is identified, with no hint on that tree, in no more looks than the coach's route has. Working out the route is only tested.
 
+**The gaps in your notes:**
+- A feature is marked as having no data just when it's missing for every species that could have given your notes. That holds for each new tree, and after each look.
+- A look at a feature that's marked never shows a form.
+
 These stop at the quiz's state. Drawing it on the screen is only tested.
 
 **Keeping the tree hidden:**
@@ -99,6 +116,7 @@ These take the CSV parser, tidying a cell, splitting it into parts, dropping its
 ## What's only tested
 - **From a table's text to the verdict.** Generated tables are written in varied spellings and layouts, and rounds on them are compared with a plain model. That covers the seasons row too.
 - **The coaching.** On generated tables, the hints, the marks, the route and the trees on par are compared with a slow model that tries every tree.
+- **The rows that say `no data`.** On generated tables, the notes on the screen are compared with a slow model that tries every tree.
 - **That the `(forms)` row doesn't change play.** Generated tables, and the built-in one, give the same guide with the row as without it.
 - **Refusals.** Each kind of mistake is tried, and slips in a species' row of a generated table have to be reported at their line, as do a form that isn't listed and a mislabelled or repeated row about the features.
 - **How a cell is written.** Invisible characters change nothing, punctuation doesn't turn missing data into a form, and a list gives just its forms or is refused, in each of the styles that are tried. A line break is refused just when it's inside a form, and a name stays whole inside its brackets.
