@@ -71,7 +71,7 @@ A table has a column for each feature and a row for each species:
 - On 2,000 species by 50 features, a hint or a verdict comes within a second. The time grows with the number of forms, so with more than about a dozen in every cell, a verdict can take longer.
 
 ## What's proved
-The proofs are about calls that return, so they don't rule out a panic.
+The proofs are about calls that return, so they don't rule out a panic. They cover what the quiz works out, and drawing that on the screen is only tested.
 
 **The quiz,** for any table, once it has been read:
 - A species is ruled out just when you've observed a form that it can't have. Missing data, on either side, rules out nothing.
@@ -82,26 +82,25 @@ The proofs are about calls that return, so they don't rule out a panic.
 - Of the observations that could be given, it's the one that excludes the most lookalikes, and a tie goes to the earlier column.
 - An accepted name counts as identified just when no remaining lookalike could be excluded this season.
 - A line that's understood as a feature inspects that feature, and one that's understood as a species' whole name is judged and scored, once. Any other leaves the tree, the notes and the score as they were. Understanding the line is only tested.
-- There's a best first look whenever a feature is in season. It's the one in season with the lowest average, and a tie goes to the earlier column. Working out and comparing the averages is only tested.
 
-**The coach,** with the same exception for the averages:
+**The coach.** A look's average is how many species it would leave, on average. Working out and comparing the averages is only tested. A look is useless if it couldn't rule out any species that your notes allow.
+- There's a best first look whenever a feature is in season. It's the one in season with the lowest average, and a tie goes to the earlier column. That the verdict gives that look is only tested.
 - A hint gives the number of species that your notes allow. Its look is in season, not yet inspected and not useless, and no other such look has a lower average. A tie goes to the earlier column. It tells you to name the tree just when there's no such look.
 - Following a hint uses up a feature, so the hints come to an end. Any name that your notes then allow is an identification.
 - A hint is worked out from the table, the season and your notes alone. Asking changes neither the tree nor the notes.
-- The verdict's review has each of your looks, in order. One is `wasted` just when it was useless, given the notes that you had before it. Given a set of notes, any other is `best` just when it ties with the best next look, and otherwise names that look. That the review uses the right notes for those two marks is only tested.
+- The verdict has each of your looks, in order. One is `wasted` just when it was useless, given the notes that you had before it.
+- The coach calls any other look `best` just when it's as good as the best next look, and otherwise names that look. That the verdict has the right one of those two marks for each look is only tested.
 - The count of trees on par rises just when a tree is identified, with no hint on that tree, in no more looks than the coach's route has. Working out the route is only tested.
 
 **The gaps in your notes:**
-- A feature is marked as having no data just when it's missing for every species that could have given your notes. That holds for each new tree, and after each look.
-- A look at a feature that's marked never shows a form.
-
-These stop at the quiz's state. Drawing it on the screen is only tested.
+- The quiz counts a feature as a gap just when it's missing for every species that could have given your notes. Such a species has each form that you saw, and no data where you found none.
+- A look at one of those gaps never shows a form.
 
 **Keeping the tree hidden:**
-- The two calls that tell of the tree, a look and a verdict, are made only for a submitted line. That includes the looks on the coach's route. The view submits a line only when the input reports Enter.
-- Suppose that two trees have looked alike so far, and the same line is entered for each. Unless it names the tree, or leaves different notes, all the fields that a screen can read are still alike.
+- The tree is looked at or judged only when you enter a line. That includes the looks on the coach's route.
+- Suppose that two trees have looked alike so far, and you enter the same line for each. Unless it names the tree, or is a look that shows a difference, you get the same reply, notes, gaps and score for both.
 
-That doesn't cover a new way to ask about the tree, or a screen that compares a whole round with one of its own. So the screens themselves are compared in tests.
+That a screen doesn't give the tree away by some other route is only tested.
 
 **Reading a table:**
 - In a table that's accepted, no form is blank, has a `?`, a `,` or a `;`, or is one of the words for missing data. A cell that's just such a word is read as missing. Every feature has a season.
@@ -111,7 +110,9 @@ That doesn't cover a new way to ask about the tree, or a screen that compares a 
 - The `(forms)` row lists just the forms in its cells, and changes no feature or species. No other row changes the list.
 - A table is accepted only if it was read to its end, and no row was found to have a mistake.
 
-These take the CSV parser, tidying a cell, splitting it into parts, dropping its punctuation and the list of words for missing data as they are. Telling a species' row from the others, refusing a second `(forms)` row and handing the rows that were read to the quiz are only tested. A reader that refused every table, or took every cell as missing, would also meet them, so it's tests that show that a good table is read in full.
+It isn't proved that missing data is noticed beside other words in a cell, and sometimes it isn't: `n/a - evergreen` is read as two forms, which can rule the species out (see REVIEWS.md).
+
+Parsing the CSV, tidying a cell, splitting it into parts and dropping its punctuation aren't proved, and nor is the list of words for missing data. Telling a species' row from the others, reading the right seasons, refusing a second `(forms)` row and handing the rows that were read to the quiz are only tested. A reader that refused every table, or took every cell as missing, would also meet the rules above, so it's tests that show that a good table is read in full.
 
 ## What's only tested
 - **From a table's text to the verdict.** Generated tables are written in varied spellings and layouts, and rounds on them are compared with a plain model. That covers the seasons row too.
