@@ -488,3 +488,34 @@ test "a form that every species has is data, even if it's none" {
   _ = play("species,bark,thorns\nAsh,smooth,none\nElm,ridged,none\n", "--seed 1", keys)
   expect last_notes() == ["bark ?", "thorns {thorns}"]
 }
+
+fn beech_and_holly(holly_leaf: Str) -> Text {
+  "species,leaf colour\nBeech,copper\nHolly,{holly_leaf}\n"
+}
+
+test "missing data with a remark is refused" {
+  cell = each(
+    "n/a - evergreen",
+    "n/a: evergreen",
+    "evergreen - n/a",
+    "n/a evergreen",
+    "yellow [unknown]",
+    "yellow - not recorded",
+    "Not known yet",
+    "yellow？",
+  )
+  expect refusal(beech_and_holly(cell))
+    == "line 3: \"{cell}\" mixes forms with missing data. For missing data, write ? alone"
+}
+
+test "missing data with no remark doesn't rule a species out" {
+  trees = beech_and_holly(each("#N/A", "(not known)", "？"))
+  expect play_winter(trees, 2, "leaf colour, Holly").contains("Identified!")
+}
+
+test "a form that only looks like missing data is still a form" {
+  (cell, forms) =
+    each(("green/a dull yellow", "green or a dull yellow"), ("pale na spodzie", "pale na spodzie"))
+  expect play_winter(beech_and_holly(cell), 2, "leaf colour, Holly")
+    .contains("You had already ruled out Holly ({forms})")
+}
