@@ -387,6 +387,7 @@ spec fn is_data(cell: Cell) -> Bool {
     :one_of(forms) => every form in forms {
       not form.is_empty()
         and not form.contains("?")
+        and not form.contains("？")
         and not words_for_missing.has(bare(form))
         and not form.chars.any(char => char is ',' | ';')
     }

@@ -114,7 +114,7 @@ test "punctuation never turns missing data into a form, or a form into missing d
 
   for form in ["smooth", "5", "+", "木"] {
     cell = "{start}{form}{end}"
-    if cell.contains("?") {
+    if cell.contains("?") or cell.contains("？") {
       expect read_cell(cell) fails :doubtful_form(_)
     } else if commas_and_semicolons.any(mark => cell.contains(mark)) {
       expect read_cell(cell) fails :joined_forms(_)
@@ -122,6 +122,41 @@ test "punctuation never turns missing data into a form, or a form into missing d
       expect read_cell(cell) == :one_of([folded(cell)])
     }
   }
+}
+
+fn one_of(choices: [Str], edit rng: Rng) -> Str { choices[rng.below(choices.size)] }
+
+// Returns what might stand between two words. An apostrophe alone would make them one.
+fn some_gap(edit rng: Rng) -> Text {
+  gap = some_marks(edit rng) + one_of(["", " ", " - ", "\n", "=", " → ", " or "], edit rng)
+  if gap.chars.all(char => char is '\'' | '’') { gap + " " } else { gap }
+}
+
+test "missing data is never read as a form, whatever is said beside it" (seed: Int) {
+  var rng = random.new(seed)
+  (before, after) = each((0, 1), (1, 0), (2, 2))
+  remarks: List<Str> = ["evergreen", "yet", "a", "not", "5", "żółty", "木"]
+  for phrase in ["n/a", "N / A", "n.a.", "Unknown", "not known", "NOT RECORDED", "no-data", "？"] {
+    var cell = ""
+    for _ in 0..before { cell.add("{one_of(remarks, edit rng)}{some_gap(edit rng)}") }
+    cell.add(phrase)
+    for _ in 0..after { cell.add("{some_gap(edit rng)}{one_of(remarks, edit rng)}") }
+    expect read_cell(cell) fails :doubtful_form(_)
+  }
+}
+
+test "NA is missing data where it's set off from a remark" {
+  cell = each("NA - evergreen", "NA: evergreen", "yellow [NA]", "yellow (na)", "yellow—NA")
+  expect read_cell(cell) fails :doubtful_form(_)
+}
+
+test "words that only have the letters of missing data in them are forms" {
+  words: List<Str> = [
+    "green", "a dull", "knot", "known", "piano", "data", "unknowns", "na spodzie", "na-rich",
+    "n'a pas",
+  ]
+  forms: List<Text> = ["{each(words)} {each(words)}", each(words)]
+  expect cell_of(forms.join("/")) == :one_of(forms)
 }
 
 test "a form may contain a word for missing data" {
