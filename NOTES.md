@@ -5,7 +5,7 @@
 - Should a hint pass over a row that says `no data`? The ticket keeps hints and par as they are, and they count every species that isn't ruled out. So where her notes settle a row only by which species have data, a hint can still suggest it.
 
 ## Rules that must always hold
-1. A species is ruled out only by something that I saw and that it can't have. Missing data never rules it out.
+1. A species is ruled out only by something that I saw and that it can't have. Missing data never rules it out, even with a remark beside it.
 2. The tree in front of me is never ruled out, and its own name is always accepted.
 3. I never see a feature that's out of season, and a second look shows the same as the first.
 4. Another name is accepted just when nothing that can be seen this season would rule it out.
@@ -26,7 +26,7 @@
 - A feature's seasons hold for every species, so an evergreen's leaves are hidden in winter if the others' are.
 - Where the table has no data for the hidden tree's feature, the look says so, and rules nothing out. It never shows a made-up form.
 - A feature that's in season and not yet inspected says `no data` just when a look would find none on every tree that could have given her notes. Such a tree's species has each form that she saw, and has no data where she found none. That rules no species out, for a hint or a verdict.
-- `n/a`, `unknown`, `not known`, `not recorded` and `no data` also mean missing data, however they're punctuated, and so does punctuation alone, such as a dash, `...` or `*`. `missing`, `none` and symbols such as `+` are ordinary forms. A cell is refused if it has missing data or a `?` beside a form, as in `smooth / unknown` or `smooth (n/a)`.
+- `n/a`, `unknown`, `not known`, `not recorded` and `no data` also mean missing data, however they're punctuated, and so does punctuation alone, such as a dash, `...` or `*`. `missing`, `none` and symbols such as `+` are ordinary forms. A cell is refused if it has a `?` or a full-width `？` beside a form, or any of those five as whole words beside another word, as in `smooth / unknown`, `n/a - evergreen` or `not known to peel`. `NA` is a word in some languages, so beside others it's refused only where a separator, brackets, a colon or a dash sets it off, as in `NA - evergreen`.
 - Characters that can't be seen, such as a zero-width space or a soft hyphen, are dropped from the table and ignored in a typed line.
 - `and/or` separates forms as `or` does. A list that can't be split for sure is refused: one that starts with `either`, one that's split inside brackets, and one with a stray `or` or `and` beside a `/`.
 - A comma or a semicolon is refused anywhere in a form, as in `smooth,` or `1,5 cm`, and so are those of East Asian and Arabic keyboards. A line break is allowed around a form, such as after a `/`, and inside the words for missing data.

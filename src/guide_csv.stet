@@ -338,7 +338,8 @@ fn read_cell(cell: Str) -> Cell {
   parts = alternatives(text)
 
   // A species that's "smooth?" or "smooth / unknown" may have any form, or just that one.
-  if parts.any(part => part.contains("?") or means_missing(part)) or has_missing_word(parts) {
+  if parts.any(part => part.contains("?") or part.contains("？") or means_missing(part))
+      or has_missing_word(parts) {
     fail Mistake.doubtful_form(wording.tidy(cell))
   }
 
@@ -411,16 +412,32 @@ fn is_mark(char: Char) -> Bool {
   char.is_space() or char == '\u{2212}' or kind.starts_with("P") or kind == "Cc"
 }
 
-const around_remarks = ascii_set(",;()")
-
-// Whether a word for missing data is inside a part, as in "smooth (unknown)", or was cut in two, as
-// "n/a" is.
+// Whether a word for missing data is inside a part, as in "smooth (unknown)" or "not known yet", or
+// was cut in two, as "n/a" is.
 fn has_missing_word(parts: [Text]) -> Bool {
-  pieces = parts
-    .flat_map(part => part.split_in(around_remarks).map(piece => bare(piece)))
-    .filter(piece => not piece.is_empty())
+  // Finding the words is slow, and few cells even have the letters.
+  letters = parts.join("").bytes.filter(byte => byte.is_letter())
+  if not words_for_missing.any(each => not each.is_empty() and letters.contains(each)) {
+    return false
+  }
+
+  // "na" is an ordinary word in some languages, so it counts only as a whole remark.
+  text = parts.join(", ").replace(" - ", ", ")
+  words = wording.key_words(text).map(word => bare(word)).filter(word => word != "na")
+  remarks = unicode.split_where(text, char => is_around_remark(char)).map(remark => bare(remark))
+  spells_missing(words) or spells_missing(remarks)
+}
+
+fn is_around_remark(char: Char) -> Bool {
+  char is ',' | ';' | ':' | '(' | ')' | '[' | ']' | '–' | '—'
+}
+
+// Whether one of the bare pieces is a word for missing data, or two in a row make one.
+fn spells_missing(take pieces: List<Text>) -> Bool {
+  pieces.retain(piece => not piece.is_empty())
   for at, piece in pieces {
-    if means_missing(piece) or (at > 0 and means_missing(pieces[at - 1] + piece)) { return true }
+    if words_for_missing.has(piece) { return true }
+    if at > 0 and words_for_missing.has(pieces[at - 1] + piece) { return true }
   }
 
   false

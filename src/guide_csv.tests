@@ -159,10 +159,11 @@ test "words that only have the letters of missing data in them are forms" {
   expect cell_of(forms.join("/")) == :one_of(forms)
 }
 
-test "a form may contain a word for missing data" {
+test "a form may contain part of the words for missing data, but not all of them" {
   expect cell_of("green/a few long points/blue-grey/narrow")
     == :one_of(["green", "a few long points", "blue-grey", "narrow"])
-  expect cell_of("not hairy/not known to peel") == :one_of(["not hairy", "not known to peel"])
+  expect cell_of("not hairy/known to peel") == :one_of(["not hairy", "known to peel"])
+  expect read_cell("not hairy/not known to peel") fails :doubtful_form(_)
 }
 
 test "and/or separates forms" {
