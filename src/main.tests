@@ -519,3 +519,30 @@ test "a form that only looks like missing data is still a form" {
   expect play_winter(beech_and_holly(cell), 2, "leaf colour, Holly")
     .contains("You had already ruled out Holly ({forms})")
 }
+
+const lime_and_holly = """
+  species,evergreen or deciduous,flowers and/or catkins / blossom
+  Small- or large-leaved lime,deciduous,yellow or white
+  Holly / Holm,evergreen,white
+  """
+
+test "a heading isn't cut at an or, and any of its words inspects it" {
+  _ = play_winter(lime_and_holly, 2, each("evergreen", "evergreen or deciduous", "deciduous"))
+  expect last_notes() == ["evergreen or deciduous deciduous", "flowers and/or catkins ?"]
+}
+
+test "a slash still gives another name, and an or another form" {
+  screen = play_winter(lime_and_holly, 2, "blossom")
+  expect ["yellow", "white"].any(form => screen.contains("flowers and/or catkins: {form}"))
+  expect not screen.contains("yellow or white")
+}
+
+test "a species' name isn't cut at an or" {
+  (lines, expected) = each(
+    ("blossom, Holm", "It was Small- or large-leaved lime"),
+    ("evergreen, blossom, Holm", "It was Small- or large-leaved lime."),
+    ("small-leaved lime", "Press Enter again to name it Small- or large-leaved lime."),
+    ("small-leaved lime, ", "It was Small- or large-leaved lime."),
+  )
+  expect play_winter(lime_and_holly, 2, lines).contains(expected)
+}
