@@ -33,7 +33,7 @@
 - Seasons are listed one by one, between spaces, commas, `;`, `/`, `&` or `+`. Any other mark is refused, so a range such as `spring-autumn` is.
 - A row that begins with `seasons`, `tip`, `forms` or `form` without its round brackets is refused, and so is a second copy of any of those rows or of the headings.
 - A form that isn't listed is reported in lower case, at its species' line. Only one mistake is reported, and a species above the `(forms)` row is checked when that row is reached.
-- In a name or a heading, pairs of round brackets may be nested, and a bracket with no partner doesn't stop a `/` or an `or` from separating names.
+- In a name or a heading, pairs of round brackets may be nested, and a bracket with no partner doesn't stop a `/` from separating names. `and/or` is part of a name in any case, but only as whole words with no space at the `/`.
 - No two features or species may share a name, ignoring case and punctuation.
 - A tree is named once. Part of a species' name only fills in the rest, and needs a second Enter.
 - A name may be typed in a sentence. One that fits two names, as `is it a tulip tree?` fits Tulip and Tulip tree, is ambiguous.

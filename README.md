@@ -56,7 +56,8 @@ A table has a column for each feature and a row for each species:
     Ash,smooth / ridged,sooty black
     Rowan / Mountain ash,smooth,?
 
-- A `/` or the word `or` separates the forms that a species can have. In a heading or a species' name, it gives other names that can be typed, unless it's inside a pair of round brackets, as in `leaf (upper/lower side)`.
+- A `/` or the word `or` separates the forms that a species can have.
+- In a heading or a species' name, a `/` gives other names that can be typed, unless it's inside a pair of round brackets, as in `leaf (upper/lower side)`. There, `or` and `and/or` are part of the name, as in `Small- or large-leaved lime`.
 - A form with a comma, a semicolon or a line break between its words is refused, so write `smooth / scaly` or `long and pointed`. Names, headings, tips and seasons may have them.
 - `?`, an empty cell, `unknown`, `not known` or `not recorded` is missing data, which never rules a species out.
 - Forms are compared as they're spelled, apart from case, extra spaces and invisible characters.
@@ -120,7 +121,7 @@ Parsing the CSV, tidying a cell, splitting it into parts and dropping its punctu
 - **The rows that say `no data`.** On generated tables, the notes on the screen are compared with a slow model that tries every tree.
 - **That the `(forms)` row doesn't change play.** Generated tables, and the built-in one, give the same guide with the row as without it.
 - **Refusals.** Each kind of mistake is tried, and slips in a species' row of a generated table have to be reported at their line, as do a form that isn't listed and a mislabelled or repeated row about the features.
-- **How a cell is written.** Invisible characters change nothing, punctuation doesn't turn missing data into a form, and a list gives just its forms or is refused, in each of the styles that are tried. A line break is refused just when it's inside a form, and a name stays whole inside its brackets.
+- **How a cell is written.** Invisible characters change nothing, punctuation doesn't turn missing data into a form, and a list gives just its forms or is refused, in each of the styles that are tried. A line break is refused just when it's inside a form, and a name stays whole inside its brackets and across an `or`.
 - **That the screens don't give the tree away.** The same keys are pressed for trees that differ only in what wasn't inspected, in every season, and the text, styles and cursor have to match.
 - **What the screens show,** including every lookalike under its observation, each count of the score under its own name, and the notes and the field guide's pages against the table. Forms have to stay in view beside long names, from 40 columns up.
 - Understanding what you type, the averages and the counts in the review, that trees are drawn evenly, and the command line.

@@ -270,17 +270,20 @@ fn Draft.take_names(edit self, cell: Str, column: Size) -> Names {
 }
 
 // Splits a tidied cell, such as "smooth / scaly" or "smooth or scaly", into its parts.
-fn alternatives(cell: Str) -> List<Text> { trimmed_lines(one_per_line(cell)) }
+fn alternatives(cell: Str) -> List<Text> {
+  trimmed_lines(cell.replace(" and/or ", "\n").replace(" or ", "\n").replace("/", "\n"))
+}
 
-// The same, but nothing is split inside a pair of round brackets, as in "leaf (upper/lower side)".
+// Splits a tidied cell, such as "bark / trunk", into its names. Nothing is split inside a pair of
+// round brackets, as in "leaf (upper/lower side)".
 fn split_names(cell: Str) -> List<Text> {
   var text = "", done = 0
   for (start, end) in outer_brackets(cell) {
-    text.add(one_per_line(cell[done..start]) + cell[start..end])
+    text.add(name_per_line(cell[done..start]) + cell[start..end])
     done = end
   }
 
-  trimmed_lines(text + one_per_line(cell[done..]))
+  trimmed_lines(text + name_per_line(cell[done..]))
 }
 
 // Returns where each pair of round brackets starts and ends, apart from those inside another pair.
@@ -297,9 +300,26 @@ fn outer_brackets(text: Str) -> List<(Size, Size)> {
   pairs
 }
 
-// Puts a line break wherever the text separates alternatives. A tidied cell has none of its own.
-fn one_per_line(text: Str) -> Text {
-  text.replace(" and/or ", "\n").replace(" or ", "\n").replace("/", "\n")
+// Puts a line break for each / but that of an "and/or". A tidied cell has none of its own.
+fn name_per_line(text: Str) -> Text {
+  pieces = text.split('/').list()
+  var lines = ""
+  for at, piece in pieces {
+    if at > 0 {
+      lines.add(if is_and_or(pieces[at - 1], piece) { "/" } else { "\n" })
+    }
+
+    lines.add(piece)
+  }
+
+  lines
+}
+
+// Whether the words that touch a / are "and" before it and "or" after it.
+fn is_and_or(before: Str, after: Str) -> Bool {
+  (_, left) = unicode.split_suffix_where(before, char => not wording.ends_word(char))
+  (right, _) = unicode.split_prefix_where(after, char => not wording.ends_word(char))
+  left.equals_no_case_ascii("and") and right.equals_no_case_ascii("or")
 }
 
 fn trimmed_lines(text: Str) -> List<Text> {

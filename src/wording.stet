@@ -12,10 +12,12 @@ pub fn tidy(text: Str) -> Text {
 pub fn key_words(name: Str) -> List<Text> {
   key = unicode.name_key(tidy(name)).replace("'", "").replace("’", "")
   unicode
-    .split_where(key, char => char.is_space() or unicode.is_punctuation_or_symbol(char))
+    .split_where(key, char => ends_word(char))
     .filter(word => not word.is_empty())
     .map(word => "{word}")
 }
+
+pub fn ends_word(char: Char) -> Bool { char.is_space() or unicode.is_punctuation_or_symbol(char) }
 
 expect tidy("  leaf \t edge\n") == "leaf edge"
 expect key_words(" Small-leaved  LIME?") == ["small", "leaved", "lime"]
