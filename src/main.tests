@@ -546,3 +546,32 @@ test "a species' name isn't cut at an or" {
   )
   expect play_winter(lime_and_holly, 2, lines).contains(expected)
 }
+
+const one_heading_row = "there's already a heading row. "
+  + "Keep one heading row, at the top, or reword this row if it's a species"
+
+test "a second heading row is refused, though it isn't a copy of the first" {
+  row = each(
+    "species,twigs,bark",
+    "tree,bark,twigs",
+    "Tree,Twigs:,bark / trunk",
+    "Species,bark,buds",
+  )
+  trees = """
+    species,bark,twigs
+    Ash,smooth,hairless
+    Oak,ridged,hairless
+    {row}
+    Beech,hairless,smooth
+    """
+  expect refusal(trees) == "line 4: {one_heading_row}"
+}
+
+test "headings below a title are refused" {
+  expect refusal("My trees,January 2027\nspecies,bark\nAsh,smooth\n") == "line 2: {one_heading_row}"
+}
+
+test "a form may have a feature's name" {
+  trees = "species,bark,thorns\nHawthorn,scaly,thorns\nBeech,smooth,none\n"
+  expect play_winter(trees, 2, "thorns").contains("thorns: thorns")
+}
