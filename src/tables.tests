@@ -341,6 +341,49 @@ test "a row about the features is never read as a species, or as the headings" (
   panic("it was accepted")
 }
 
+fn refusal(text: Str) -> Text {
+  _ = guide_csv.read(text) catch e { return e.message() }
+  "accepted"
+}
+
+// Returns a cell that has this name, in any case and punctuation, and perhaps among other names.
+fn write_name(name: Str, edit rng: Rng) -> Text {
+  spelled = one_of([name, name.upper_ascii(), "{name}:", "*{name.replace(" ", "-")}"], edit rng)
+  one_of([spelled, "{spelled} / other", "other/{spelled}"], edit rng)
+}
+
+test "a row is refused just when it reads as headings, in any order and spelling" (
+  plan: Plan,
+  seed: u16,
+) {
+  var rng = random.new(seed), rows = plan.cells()
+  rows[0][0] = "kind / common name"
+  starts_as_headings = each(false, true)
+  first = if starts_as_headings {
+    one_of(["species", "kind", "common name"], edit rng)
+  } else {
+    one_of(["Fir", "species 2", "kind or sort", "name"], edit rng)
+  }
+
+  // Part of a feature's name isn't one, and nor is the name of a species or of the first heading.
+  named_features = each(0..=3)
+  var cells = List.filled_by(3, at => if at < named_features {
+    one_of(["bark", "trunk", "leaf edge", "buds"], edit rng)
+  } else {
+    one_of(["leaf", "bark or buds", "Ash", "kind"], edit rng)
+  })
+
+  rng.shuffle(edit cells)
+  at = 1 + rng.below(rows.size)
+  rows.insert(at, ([first] + cells).map(name => write_name(name, edit rng)))
+  (text, lines) = write_csv(rows, plan.spelling)
+  if starts_as_headings or named_features == 3 {
+    expect refusal(text).starts_with("line {lines[at]}: there's already a heading row")
+  } else {
+    expect guide_csv.read(text).species.size == plan.rows.size + 1
+  }
+}
+
 // Returns the plan's rows, with a (forms) row anywhere below the headings.
 fn Plan.cells_with_forms(self, listed: [FormBits; 3], seed: u16) -> List<List<Text>> {
   var rng = random.new(seed), rows = @cells()
