@@ -56,6 +56,7 @@ A table has a column for each feature and a row for each species:
     Ash,smooth / ridged,sooty black
     Rowan / Mountain ash,smooth,?
 
+- There's one heading row, at the top. A species' row is refused as a second one if its first cell has the name `species` or a name of the first heading, or if each of its other cells has a name of some feature.
 - A `/` or the word `or` separates the forms that a species can have.
 - In a heading or a species' name, a `/` gives other names that can be typed, unless it's inside a pair of round brackets, as in `leaf (upper/lower side)`. There, `or` and `and/or` are part of the name, as in `Small- or large-leaved lime`.
 - A form with a comma, a semicolon or a line break between its words is refused, so write `smooth / scaly` or `long and pointed`. Names, headings, tips and seasons may have them.
@@ -67,6 +68,7 @@ A table has a column for each feature and a row for each species:
 ## Limits
 - Without a `(forms)` row, any other wording is taken as a form, just as it's spelled, so `double toothed` and `double-toothed` rule each other out. A feature's page in the field guide shows any that were spelled in two ways. The built-in table has the row, so a printed copy is checked from the start.
 - `/` and `or` always split a cell's forms, so write `0.5 inch` for `1/2 inch`.
+- A real species' row can be taken for headings, by the rule above, as `Hawthorn,thorns` is under `species,thorns`. Reword it, as in `Hawthorn,thorny`.
 - Commas in the headings of a semicolon table can make it be misread, so avoid them. So can semicolons in the headings of a comma table, or either in those of a table with tabs.
 - The typed line needs a terminal of seven rows, and the whole score needs about 50 columns.
 - On 2,000 species by 50 features, a hint or a verdict comes within a second. The time grows with the number of forms, so with more than about a dozen in every cell, a verdict can take longer.
@@ -120,7 +122,7 @@ Parsing the CSV, tidying a cell, splitting it into parts and dropping its punctu
 - **The coaching.** On generated tables, the hints, the marks, the route and the trees on par are compared with a slow model that tries every tree.
 - **The rows that say `no data`.** On generated tables, the notes on the screen are compared with a slow model that tries every tree.
 - **That the `(forms)` row doesn't change play.** Generated tables, and the built-in one, give the same guide with the row as without it.
-- **Refusals.** Each kind of mistake is tried, and slips in a species' row of a generated table have to be reported at their line, as do a form that isn't listed and a mislabelled or repeated row about the features.
+- **Refusals.** Each kind of mistake is tried, and slips in a species' row of a generated table have to be reported at their line, as do a form that isn't listed, a second heading row, and a mislabelled or repeated row about the features.
 - **How a cell is written.** Invisible characters change nothing, punctuation doesn't turn missing data into a form, and a list gives just its forms or is refused, in each of the styles that are tried. A line break is refused just when it's inside a form, and a name stays whole inside its brackets and across an `or`.
 - **That the screens don't give the tree away.** The same keys are pressed for trees that differ only in what wasn't inspected, in every season, and the text, styles and cursor have to match.
 - **What the screens show,** including every lookalike under its observation, each count of the score under its own name, and the notes and the field guide's pages against the table. Forms have to stay in view beside long names, from 40 columns up.

@@ -21,6 +21,7 @@ pub type Mistake =
   | unknown_row(Text)
   | no_brackets(Text)
   | repeated_row(Text)
+  | second_headings
   | unknown_season(Text)
   | doubtful_form(Text)
   | unclear_list(Text)
@@ -43,6 +44,8 @@ pub fn BadTable.message(self) -> Text {
     :no_brackets(label) =>
       "\"{label}\" should be written (seasons), (tip) or (forms), in round brackets"
     :repeated_row(label) => "there's already a {label} row"
+    :second_headings => "there's already a heading row. "
+      + "Keep one heading row, at the top, or reword this row if it's a species"
     :unknown_season(word) => "\"{word}\" isn't spring, summer, autumn, winter or all"
     :doubtful_form(cell) =>
       "\"{cell}\" mixes forms with missing data. For missing data, write ? alone"
@@ -57,14 +60,16 @@ pub fn BadTable.message(self) -> Text {
   "line {@line}: {reason}"
 }
 
-// What has been read so far. `taken` has the key words of every name.
+// What has been read so far. `taken` has the key words of every name of a feature or a species.
+// `feature_keys` has just the features', and `corner_keys` those that head the column of species.
 type Draft {
-  headings: List<Text> = [],
   features: List<Feature> = [],
   species: List<Species> = [],
   lines: List<Size> = [],         // where each species' row starts
   allowed: List<Set<Text>> = [],  // the (forms) row, in which an empty set allows any form
   taken: Set<List<Text>> = Set(),
+  feature_keys: Set<List<Text>> = Set(),
+  corner_keys: Set<List<Text>> = Set(),
   labels: Set<Text> = Set(),
 }
   claim every each in @species { each.cells.size == @features.size }
@@ -173,7 +178,7 @@ fn Draft.add_row(edit self, row: [Text], line: Size) {
   first = wording.tidy(row[0])
   if first.starts_with("(") { return @describe_features(unicode.lower(first), row[1..]) }
   if is_label(first) { fail Mistake.no_brackets(first) }
-  if @is_headings(row) { fail Mistake.repeated_row("heading") }
+  if @is_headings(row) { fail Mistake.second_headings }
 
   names = @take_names(first, column: 1)
   species = Species { names, cells: row[1..].map(cell => read_cell(cell)) }
@@ -195,22 +200,29 @@ spec fn is_forms_label(cell: Str) -> Bool {
 }
 
 fn Draft.is_headings(self, row: [Text]) -> Bool {
-  for at, heading in @headings {
-    if not unicode.equals_no_case(wording.tidy(row[at]), heading) { return false }
-  }
+  has_name(row[0], @corner_keys) or row[1..].all(cell => has_name(cell, @feature_keys))
+}
 
-  true
+fn has_name(cell: Str, keys: Set<List<Text>>) -> Bool { name_keys(cell).any(key => keys.has(key)) }
+
+// Returns the key words of each name in the cell.
+fn name_keys(cell: Str) -> List<List<Text>> {
+  split_names(wording.tidy(cell))
+    .map(name => wording.key_words(name))
+    .filter(key => not key.is_empty())
 }
 
 fn Draft.add_features(edit self, headings: [Text]) {
   proved require @species.is_empty()
 
   if headings.size < 2 or is_label(headings[0]) { fail Mistake.no_features }
-  @headings = copy headings
   for at, heading in headings[1..] {
     names = @take_names(heading, column: at + 2)
     @features.push(Feature { names, seasons: copy Season.all })
   }
+
+  @feature_keys = @taken
+  @corner_keys = Set.of(name_keys("species") + name_keys(headings[0]))
 }
 
 fn Draft.describe_features(edit self, label: Str, cells: [Text]) {

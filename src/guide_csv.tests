@@ -318,7 +318,8 @@ test "a row that isn't a species isn't taken for one" {
   expect refusal("tree,buds\nSeasons,winter\nAsh,black")
     == `line 2: "Seasons" should be written (seasons), (tip) or (forms), in round brackets`
   expect refusal("tree,buds\nAsh,black\ntree,buds\nElm,round")
-    == "line 3: there's already a heading row"
+    == "line 3: there's already a heading row. "
+      + "Keep one heading row, at the top, or reword this row if it's a species"
 }
 
 test "a mistake is reported with its line" {
@@ -340,6 +341,8 @@ test "each kind of mistake is refused" {
     ("tree,bark,buds / Bark\nAsh,a,b", Mistake.name_taken("Bark")),
     ("tree,bark\n(season),all", Mistake.unknown_row("(season)")),
     ("tree,bark\n(tip),a\n(tip),b", Mistake.repeated_row("(tip)")),
+    (",bark\n,Bark", Mistake.second_headings),
+    ("#,bark\n--,a", Mistake.no_name(1)),
     ("tree,bark\n(seasons),wintr", Mistake.unknown_season("wintr")),
     ("tree,bark\n(seasons),?", Mistake.unknown_season("?")),
     ("tree,bark\nAsh,smooth / ?", Mistake.doubtful_form("smooth / ?")),
