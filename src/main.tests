@@ -575,3 +575,20 @@ test "a form may have a feature's name" {
   trees = "species,bark,thorns\nHawthorn,scaly,thorns\nBeech,smooth,none\n"
   expect play_winter(trees, 2, "thorns").contains("thorns: thorns")
 }
+
+fn with_line_4(row: Str) -> Text { "species,bark\nAsh,smooth\nOak,ridged\n{row}\nYew,scaly\n" }
+
+test "a section's title is refused" {
+  expect refusal(with_line_4("CONIFERS,"))
+    == "line 4: \"CONIFERS\" has only empty cells. Remove the row, or put ? in a cell if it's a species"
+}
+
+test "a species with no data is played if it has a ?" {
+  screen = play_winter(with_line_4("Elm,?"), 2, "bark, Elm")
+  expect screen.contains("Identified! It was Ash")
+  expect screen.contains("either name is accepted")
+}
+
+test "an empty row, or one of empty tips, isn't a title" {
+  expect play_winter(with_line_4(each(",", "(tip),")), 2, "?").contains("3 species fit your notes.")
+}
