@@ -322,6 +322,33 @@ test "a row that isn't a species isn't taken for one" {
       + "Keep one heading row, at the top, or reword this row if it's a species"
 }
 
+type Written = List<Bool> where 1 <= it.size <= 4
+
+test "a row is a species just when something is written beside its name" (
+  written: Written,
+  seed: Int,
+) {
+  var rng = random.new(seed)
+  cells = written.map(is_written => if is_written {
+    one_of(["?", "-", "unknown", "/", "smooth"], edit rng)
+  } else {
+    one_of(["", " ", "\"\"", "\"\n\"", "\u{a0}", "\u{200b}"], edit rng)
+  })
+
+  var lines: List<Text> = [
+    "tree" + List.filled_by(cells.size, at => ",part {at}").join(""),
+    "Ash" + ",smooth".repeat(cells.size),
+  ]
+  at = each(1, 2)
+  lines.insert(at, "Limes,{cells.join(",")}")
+  if written.has(true) {
+    expect read(lines.join("\n")).species[at - 1].cells.map(cell => cell is :missing)
+      == cells.map(cell => cell != "smooth")
+  } else {
+    expect refusal(lines.join("\n")).starts_with("line {at + 1}: \"Limes\" has only empty cells")
+  }
+}
+
 test "a mistake is reported with its line" {
   expect refusal("") == "line 1: the table has no species"
   expect refusal("tree,bark\nAsh\n") == "line 2: this row has 1 cell, but the first row has 2"
