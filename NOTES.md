@@ -32,6 +32,7 @@
 - A comma or a semicolon is refused anywhere in a form, as in `smooth,` or `1,5 cm`, and so are those of East Asian and Arabic keyboards. A line break is allowed around a form, such as after a `/`, and inside the words for missing data.
 - Seasons are listed one by one, between spaces, commas, `;`, `/`, `&` or `+`. Any other mark is refused, so a range such as `spring-autumn` is.
 - A row that begins with `seasons`, `tip`, `forms` or `form` without its round brackets is refused, and so is a second copy of any of those rows.
+- A cell with only spaces or characters that can't be seen is empty, so it doesn't make a section's title a species.
 - A form that isn't listed is reported in lower case, at its species' line. Only one mistake is reported, and a species above the `(forms)` row is checked when that row is reached.
 - In a name or a heading, pairs of round brackets may be nested, and a bracket with no partner doesn't stop a `/` from separating names. `and/or` is part of a name in any case, but only as whole words with no space at the `/`.
 - No two features or species may share a name, ignoring case and punctuation.

@@ -60,7 +60,8 @@ A table has a column for each feature and a row for each species:
 - A `/` or the word `or` separates the forms that a species can have.
 - In a heading or a species' name, a `/` gives other names that can be typed, unless it's inside a pair of round brackets, as in `leaf (upper/lower side)`. There, `or` and `and/or` are part of the name, as in `Small- or large-leaved lime`.
 - A form with a comma, a semicolon or a line break between its words is refused, so write `smooth / scaly` or `long and pointed`. Names, headings, tips and seasons may have them.
-- `?`, an empty cell, `unknown`, `not known` or `not recorded` is missing data, which never rules a species out.
+- `?`, an empty cell, `unknown`, `not known` or `not recorded` is missing data, which never rules a species out. Write it alone, since a remark beside it, as in `n/a - evergreen`, is refused.
+- A row with a name and only empty cells is refused, since it may be a section's title. For a species with no data at all, put `?` in a cell.
 - Forms are compared as they're spelled, apart from case, extra spaces and invisible characters.
 - The `(forms)` row lists the forms that each feature may have, written as in a species' cell. A species with any other form is refused, so add a new form there first. Missing data is always allowed, and an empty cell or a `?` in this row leaves its feature unchecked. A listed form that no species has is never shown.
 - The `(seasons)`, `(tip)` and `(forms)` rows are optional, and can be anywhere below the headings. List a feature's seasons one by one, and not as a range. A feature with no seasons can be seen all year.
@@ -122,7 +123,7 @@ Parsing the CSV, tidying a cell, splitting it into parts and dropping its punctu
 - **The coaching.** On generated tables, the hints, the marks, the route and the trees on par are compared with a slow model that tries every tree.
 - **The rows that say `no data`.** On generated tables, the notes on the screen are compared with a slow model that tries every tree.
 - **That the `(forms)` row doesn't change play.** Generated tables, and the built-in one, give the same guide with the row as without it.
-- **Refusals.** Each kind of mistake is tried, and slips in a species' row of a generated table have to be reported at their line, as do a form that isn't listed, a second heading row, and a mislabelled or repeated row about the features.
+- **Refusals.** Each kind of mistake is tried, and slips in a species' row of a generated table have to be reported at their line, as do a form that isn't listed, a second heading row, a section's title, and a mislabelled or repeated row about the features.
 - **How a cell is written.** Invisible characters change nothing, punctuation doesn't turn missing data into a form, and a list gives just its forms or is refused, in each of the styles that are tried. A line break is refused just when it's inside a form, and a name stays whole inside its brackets and across an `or`.
 - **That the screens don't give the tree away.** The same keys are pressed for trees that differ only in what wasn't inspected, in every season, and the text, styles and cursor have to match.
 - **What the screens show,** including every lookalike under its observation, each count of the score under its own name, and the notes and the field guide's pages against the table. Forms have to stay in view beside long names, from 40 columns up.

@@ -118,7 +118,10 @@ fn sixths_left(rows: Rows, column: Size) -> Int {
 test "the best first look is the one that trying every tree finds" (rows: Rows) {
   var text = "tree,a,b,c"
   for at, row in rows {
-    cells = row.map(bits => forms_in(bits).map(form => "form {form}").join("/"))
+    cells = row.map(bits => {
+      if bits == 0 { "?" } else { forms_in(bits).map(form => "form {form}").join("/") }
+    })
+
     text.add("\nkind {at},{cells.join(",")}")
   }
 

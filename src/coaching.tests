@@ -27,7 +27,7 @@ fn Plan.quiz(self) -> App {
   for at, row in @rows {
     // Every other species lists its forms backward.
     cells = row
-      .map(bits => forms_in(bits).map(form => "{form}"))
+      .map(bits => if bits == 0 { ["?"] } else { forms_in(bits).map(form => "{form}") })
       .map(forms => (if at % 2 == 0 { forms } else { forms.reversed() }).join("/"))
     text.add("\nkind {at},{cells.join(",")}")
   }

@@ -22,6 +22,7 @@ pub type Mistake =
   | no_brackets(Text)
   | repeated_row(Text)
   | second_headings
+  | only_a_name(Text)
   | unknown_season(Text)
   | doubtful_form(Text)
   | unclear_list(Text)
@@ -46,6 +47,8 @@ pub fn BadTable.message(self) -> Text {
     :repeated_row(label) => "there's already a {label} row"
     :second_headings => "there's already a heading row. "
       + "Keep one heading row, at the top, or reword this row if it's a species"
+    :only_a_name(name) =>
+      "\"{name}\" has only empty cells. Remove the row, or put ? in a cell if it's a species"
     :unknown_season(word) => "\"{word}\" isn't spring, summer, autumn, winter or all"
     :doubtful_form(cell) =>
       "\"{cell}\" mixes forms with missing data. For missing data, write ? alone"
@@ -179,6 +182,7 @@ fn Draft.add_row(edit self, row: [Text], line: Size) {
   if first.starts_with("(") { return @describe_features(unicode.lower(first), row[1..]) }
   if is_label(first) { fail Mistake.no_brackets(first) }
   if @is_headings(row) { fail Mistake.second_headings }
+  if is_blank(row[1..]) { fail Mistake.only_a_name(first) }
 
   names = @take_names(first, column: 1)
   species = Species { names, cells: row[1..].map(cell => read_cell(cell)) }

@@ -1,6 +1,8 @@
 import random { Rng }
 
-fn cell_of(text: Str) -> Cell { read("tree,bark\nAsh,{text}\n").species[0].cells[0] }
+fn cell_of(text: Str) -> Cell {
+  read("tree,bark,buds\nAsh,{text},black\n").species[0].cells[0]
+}
 
 fn refusal(text: Str) -> Text {
   _ = read(text) catch e { return e.message() }

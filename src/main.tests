@@ -201,8 +201,9 @@ test "a form that isn't listed is refused at its own line, though the list comes
 }
 
 test "listed forms and missing data are accepted, and a form that no species has isn't shown" {
-  trees = ash_and_elm(each("SCALY", "?", "")) + bark_forms
-  _ = play(trees, "--seed 7", each("bark\r", "\t", "\t\x1b[B", "\t\x1b[F", "bark\rElm\r", "Ash\r"))
+  trees = "species,bark,buds\nAsh,smooth,?\nElm,{each("SCALY", "?", "")},?\n{bark_forms.trim()},"
+  keys = each("bark\r", "\t", "\t\x1b[B\x1b[B", "\t\x1b[F", "bark\rElm\r", "Ash\r")
+  _ = play(trees, "--seed 7", keys)
   expect last_screen().contains("smooth") or last_screen().contains("Elm")
   expect not last_screen().contains("grey")
 }

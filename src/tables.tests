@@ -72,6 +72,7 @@ fn Plan.cells(self) -> List<List<Text>> {
   for species in 0..@rows.size {
     var row: List<Text> = [species_names[species]]
     for feature in 0..3 { row.push(write_cell(@forms(species, feature), edit rng)) }
+    if row[1..].all(cell => cell.is_blank()) { row[1 + rng.below(3)] = "?" }
     rows.push(row)
   }
 
