@@ -593,3 +593,50 @@ test "a species with no data is played if it has a ?" {
 test "an empty row, or one of empty tips, isn't a title" {
   expect play_winter(with_line_4(each(",", "(tip),")), 2, "?").contains("3 species fit your notes.")
 }
+
+fn scent_table(gap: Str) -> Text {
+  """
+    species,bark,scent
+    Ash,smooth,{gap}
+    Oak,ridged,{gap}
+    Yew,scaly,{gap}
+    Elm,{gap},sweet
+    Lime,{gap},sour
+    """
+}
+
+test "neither a hint nor par takes a look whose row says no data" {
+  (lines, expected) = each(
+    ("?", "5 species fit your notes. Try the bark."),
+    ("bark", "bark: smooth"),
+    ("bark, ?", "3 species fit your notes. {name_it}"),
+    ("bark, Ash", "Identified! It was Ash. You took 1 look. Par was 1."),
+    ("bark, Ash", "1 identified (1 on par)"),
+    ("bark, scent, Ash", "You took 2 looks. Par was 1."),
+    ("bark, scent, Ash", "3 left bark: smooth best 3 left scent: no data for this tree wasted"),
+  )
+  screen = play_winter(scent_table(each("?", "")), 2, lines)
+  expect screen.contains(expected)
+  expect screen.contains("coach's route") == lines.contains("scent")
+}
+
+test "a hint takes a gap while its row says ?, and passes over it afterwards" {
+  trees = """
+    species,bark,scent,buds
+    Ash,smooth,?,black
+    Elm,?,sweet,brown
+    Lime,?,sour,brown
+    Oak,?,musty,brown
+    """
+  (lines, expected) = each(
+    ("?", "4 species fit your notes. Try the scent."),
+    ("bark, ?", "4 species fit your notes. Try the buds."),
+    ("bark, scent, buds, Ash", "You took 3 looks. Par was 2."),
+    (
+      "bark, scent, buds, Ash",
+      "4 left bark: smooth wasted 4 left scent: no data for this tree wasted 1 left buds: black best "
+        + "The coach's route: 4 left scent: no data for this tree 1 left buds: black Best first",
+    ),
+  )
+  expect play_winter(trees, 2, lines).contains(expected)
+}
