@@ -178,6 +178,13 @@ pub proof fn gaps_hide_no_form(app: App, feature: Size) {
   }
 }
 
+// The harm: a hint sends her to a row that says there's no data.
+pub proof fn hints_skip_gaps(app: App) {
+  claim if coach.hint(app.round.guide, app.round.season, app.round.observations) returns hint {
+    if hint.feature is some(at) { not app.gaps[at] }
+  }
+}
+
 // Returns the round after a look at this feature, and what the look showed. It's for claims, which
 // can't edit.
 fn inspected(take round: Round, feature: Size) -> (Round, Look) {

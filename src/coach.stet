@@ -2,7 +2,7 @@
 // tree.
 import ./guide { Guide, Season }
 import ./odds { Odds, Total }
-import ./round { Observation, Round, fits, is_useful, might_rule_out }
+import ./round { Observation, Round, fits, is_gap, is_useful, might_rule_out }
 
 // `average_left` is how many species are still possible after the look, averaged over every tree.
 pub data FirstLook { feature: Size, average_left: F64 }
@@ -76,12 +76,20 @@ pub fn review(round: Round) -> Review {
         == not is_useful(round.guide, round.observations[..at], look.0.seen.feature)
   }
 
+  // The harm: par counts a look at a row that would have said there's no data.
+  claim skips_gaps(round.guide, result.route)
+
   start = Coach.new(round.guide, round.season)
   Review {
     looks: marked_looks(start, round.observations),
     route: route(start, round.restarted()),
     first_look: start.best_first_look(),
   }
+}
+
+spec fn skips_gaps(trees: Guide, steps: [Step]) -> Bool {
+  notes = steps.map(step => step.seen)
+  every at, seen in notes { not is_gap(trees, notes[..at], seen.feature) }
 }
 
 fn marked_looks(take coach: Coach, notes: [Observation]) -> List<(Step, Mark)> {

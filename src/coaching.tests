@@ -52,8 +52,18 @@ fn Plan.outcomes(self, notes: [Note], feature: Size) -> List<Int> {
   }))
 }
 
+// Whether every tree that would have shown just what's in the notes has no data for the feature.
+fn Plan.says_no_data(self, notes: [Note], feature: Size) -> Bool {
+  @rows.all(
+    row => row[feature] == 0 or notes.any(note => {
+      if note.form == 0 { row[note.feature] != 0 } else { (row[note.feature] & note.form) == 0 }
+    })
+  )
+}
+
 fn Plan.is_useless(self, notes: [Note], feature: Size) -> Bool {
-  @outcomes(notes, feature).all(left => left == @fitting(notes).size)
+  @says_no_data(notes, feature)
+    or @outcomes(notes, feature).all(left => left == @fitting(notes).size)
 }
 
 fn Plan.best_next(self, notes: [Note]) -> Size? {

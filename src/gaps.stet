@@ -9,13 +9,17 @@ spec fn could_give(species: Species, notes: [Observation]) -> Bool {
   }
 }
 
-// Whether `gaps` marks just the features with no data on any tree that could have given the notes.
-pub spec fn are_gaps(gaps: [Bool], trees: Guide, notes: [Observation]) -> Bool {
-  gaps.size == trees.features.size and every feature, is_gap in gaps {
-    is_gap == every species in trees.species {
-      if could_give(species, notes) { species.cells.get(feature) is some(:missing) }
-    }
+// Whether the feature has no data on any tree that could have given the notes.
+pub spec fn is_gap(trees: Guide, notes: [Observation], feature: Int) -> Bool {
+  every species in trees.species {
+    if could_give(species, notes) { species.cells.get(feature) is some(:missing) }
   }
+}
+
+// Whether `gaps` marks just those features.
+pub spec fn are_gaps(gaps: [Bool], trees: Guide, notes: [Observation]) -> Bool {
+  gaps.size == trees.features.size
+    and every feature, is_marked in gaps { is_marked == is_gap(trees, notes, feature) }
 }
 
 // Returns, for each feature, whether a look is known to find no data. This isn't given the round,
