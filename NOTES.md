@@ -1,8 +1,7 @@
 # Notes
 
 ## Open questions
-- Should a row say `no data` even where that gives the tree away? The ticket asks for it wherever a look would find no data, but doesn't lift rule 6. With the built-in table in autumn, `no data` beside the fruit would name Wild cherry before any look. So rule 6 is kept, and such a row says `?` until her notes settle it. She can still spend a look on one of those.
-- Should a hint pass over a row that says `no data`? The ticket keeps hints and par as they are, and they count every species that isn't ruled out. So where her notes settle a row only by which species have data, a hint can still suggest it.
+None.
 
 ## Rules that must always hold
 1. A species is ruled out only by something that I saw and that it can't have. Missing data never rules it out, even with a remark beside it.
@@ -17,7 +16,8 @@
 10. A hint depends only on the table, the season and my notes. Two trees that have looked alike so far get the same hint, and asking changes neither the tree nor my notes.
 11. Whatever I've looked at already, following the hints ends in my being told to name the tree. Any name that my notes then allow is "Identified!".
 12. A row of my notes never says `no data` where a look would have shown me a form.
-13. A row that says `no data` isn't a look. My verdict and score come from the tree and the lines that I entered, whatever the rows say.
+13. A row that says `no data` isn't a look, and rules no species out. Whether I identified the tree comes from the tree and the lines that I entered, whatever the rows say. Only the hints, the marks and par go by those rows.
+14. Neither a hint nor the coach's route takes a look whose row says `no data`.
 
 ## Other rules
 - The species, the season and each varying form are drawn evenly, and afresh for each tree, so a species can come up twice running.
@@ -25,7 +25,7 @@
 - A right name on too little evidence is accepted as a guess, which is scored apart from an identification.
 - A feature's seasons hold for every species, so an evergreen's leaves are hidden in winter if the others' are.
 - Where the table has no data for the hidden tree's feature, the look says so, and rules nothing out. It never shows a made-up form.
-- A feature that's in season and not yet inspected says `no data` just when a look would find none on every tree that could have given her notes. Such a tree's species has each form that she saw, and has no data where she found none. That rules no species out, for a hint or a verdict.
+- A feature that's in season and not yet inspected says `no data` just when a look would find none on every tree that could have given her notes. Such a tree's species has each form that she saw, and has no data where she found none. That rules no species out, for a hint or a verdict. Any other gap says `?` until her notes settle it, because of rule 6.
 - `n/a`, `unknown`, `not known`, `not recorded` and `no data` also mean missing data, however they're punctuated, and so does punctuation alone, such as a dash, `...` or `*`. `missing`, `none` and symbols such as `+` are ordinary forms. A cell is refused if it has a `?` or a full-width `？` beside a form, or any of those five as whole words beside another word, as in `smooth / unknown`, `n/a - evergreen` or `not known to peel`. `NA` is a word in some languages, so beside others it's refused only where a separator, brackets, a colon or a dash sets it off, as in `NA - evergreen`.
 - Characters that can't be seen, such as a zero-width space or a soft hyphen, are dropped from the table and ignored in a typed line.
 - `and/or` separates forms as `or` does. A list that can't be split for sure is refused: one that starts with `either`, one that's split inside brackets, and one with a stray `or` or `and` beside a `/`.
@@ -43,7 +43,7 @@
 - Of the observations that would separate a lookalike, the one shown excludes the most lookalikes. A tie goes to the earlier column.
 - The best first look is the one in season that leaves the fewest species on average. Averages are compared exactly, and a tie goes to the earlier column. It's given even if it's useless.
 - The best next look is worked out in the same way, among the species that her notes haven't ruled out and the features that she hasn't inspected. Each of those species is equally likely, and so is each of its forms. One with no data for the feature would leave them all.
-- A look is useless if it would leave them all, whichever of them the tree was. If only useless looks remain, or none, there's no best next look, and a hint says to name the tree. That counts as a hint too.
+- A look is useless if it would leave them all, whichever of them the tree was, or if its row said `no data` just before it. That changes no other look's average, and not the number of species that fit. If only useless looks remain, or none, there's no best next look, and a hint says to name the tree. That counts as a hint too.
 - `hint` and `help` are read as names are, ignoring case and punctuation, but only as the whole line. A `?` has to stand alone, so `Beech?` names the tree. A feature or a species with `hint` or `help` as one of its whole names keeps that word.
 - Each look is marked by the notes that she had before it, and never by how it turned out: `wasted` if it was useless, else `best` if it was or tied with the best next look, and else with the better look.
 - The coach's route is the looks that following the hints from the start would take on this very tree, and par is their number. It's left out if it's empty, or if she took the same looks in the same order.

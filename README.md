@@ -26,7 +26,7 @@ Until you inspect a feature, its row says one of these:
 
 A row that says `no data` isn't a look, and costs nothing. You can still ask for it, and that counts like any other look.
 
-The notes never give the tree away, so a row says `no data` only when every tree that could have given your notes has that gap. An empty column says so from the start. A gap in just some species says `?` until your looks have narrowed the tree to those, so a `?` can still turn out to have no data. Hints don't go by these rows, and can suggest one that says `no data`.
+The notes never give the tree away, so a row says `no data` only when every tree that could have given your notes has that gap. An empty column says so from the start. A gap in just some species says `?` until your looks have narrowed the tree to those, so a `?` can still turn out to have no data. Neither a hint nor the coach's route takes a row that says `no data`, though they can take such a `?`.
 
 ## Hints and par
 A hint says how many species fit your notes, and gives the best next look: the one that would leave the fewest on average. When no look could rule out more, it tells you to name the tree.
@@ -37,7 +37,7 @@ The verdict marks each of your looks by what you knew before it, and not by how 
 |-|-|
 | `best` | It was the best next look, or as good |
 | `better: buds` | It might have helped, but the buds would have left fewer on average |
-| `wasted` | It couldn't have ruled anything out |
+| `wasted` | It couldn't have ruled anything out, as when its row said `no data` |
 
 The coach's route is the looks that following the hints would have taken on this very tree, and par is their number. A tree is on par if you identify it with no hint, in no more looks than par. A repeated look doesn't count, and nor does a request that's unknown, ambiguous or out of season.
 

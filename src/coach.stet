@@ -2,7 +2,7 @@
 // tree.
 import ./guide { Guide, Season }
 import ./odds { Odds, Total }
-import ./round { Observation, Round, fits, is_gap, is_useful, might_rule_out }
+import ./round { Observation, Round, could_give, fits, is_gap, is_useful, might_rule_out }
 
 // `average_left` is how many species are still possible after the look, averaged over every tree.
 pub data FirstLook { feature: Size, average_left: F64 }
@@ -114,8 +114,15 @@ fn marked_looks(take coach: Coach, notes: [Observation]) -> List<(Step, Mark)> {
 
 // Returns the looks that following the hints from the start would take on this very tree.
 fn route(take coach: Coach, take replay: Round) -> List<Step> {
+  proved require coach.notes.is_empty()
+  claim skips_gaps((old coach).trees, result)
+
   var steps = List<Step>()
   while coach.best_next_look() is some(feature) {
+    invariant coach.notes == steps.map(step => step.seen)
+    invariant identical(coach.trees, (old coach).trees)
+    invariant skips_gaps(coach.trees, steps)
+
     :seen(seen) = replay.inspect(feature) else panic("the best next look is in season")
     coach.note(seen)
     steps.push(Step { seen, left: coach.possible.size })
@@ -124,19 +131,24 @@ fn route(take coach: Coach, take replay: Round) -> List<Step> {
   steps
 }
 
-// Follows a run of looks. `possible` has the species that the notes so far haven't ruled out.
+// Follows a run of looks. `possible` has the species that the notes so far haven't ruled out, and
+// `alike` those that could have given them, which decide the rows that say there's no data.
 type Coach {
   trees: Frozen<Guide>,
   season: Season,
   odds: Frozen<Odds>,
   notes: List<Observation> = [],
   possible: List<Size>,
+  alike: List<Size>,
 }
   claim identical(@odds, Frozen.of(Odds.new(@trees)))
   claim @possible == every_species(@trees).filter(species => fits(@trees, @notes, species))
+  claim every at in @alike { at < @trees.species.size }
+  claim every at, species in @trees.species { @alike.has(at) == could_give(species, @notes) }
 
 fn Coach.new(take trees: Frozen<Guide>, season: Season) -> Coach {
-  Coach { odds: Frozen.of(Odds.new(trees)), possible: every_species(trees), trees, season }
+  all = every_species(trees)
+  Coach { odds: Frozen.of(Odds.new(trees)), possible: all, alike: all, trees, season }
 }
 
 fn coach_after(trees: Frozen<Guide>, season: Season, notes: [Observation]) -> Coach {
@@ -150,6 +162,7 @@ fn coach_after(trees: Frozen<Guide>, season: Season, notes: [Observation]) -> Co
 fn Coach.note(edit self, seen: Observation) {
   proof narrows(@trees, @notes, seen, every_species(@trees))
   @possible.retain(at => not seen.rules_out(@trees.species[at]))
+  @alike.retain(at => seen.could_be_of(@trees.species[at]))
   @notes.push(seen)
 }
 
@@ -236,14 +249,15 @@ fn Coach.mark(self, feature: Size) -> Mark {
   if is_as_good { :best } else { :better(best) }
 }
 
-// Whether a look would leave every possible species, whichever of them the tree was. It would if
-// those that have data all have the same forms.
+// Whether a look would leave every possible species. It would if its row says there's no data, or
+// if those that have data all have the same forms.
 fn Coach.is_useless(self, feature: Size) -> Bool {
   claim result == not is_useful(@trees, @notes, feature)
 
   prove every at in 0..@trees.species.size { @possible.has(at) == fits(@trees, @notes, at) }
 
-  have_same_forms(@trees, @possible, feature)
+  @alike.all(at => @trees.species[at].cells[feature] is :missing)
+    or have_same_forms(@trees, @possible, feature)
 }
 
 fn have_same_forms(trees: Guide, possible: [Size], feature: Size) -> Bool {

@@ -3,7 +3,7 @@ part of round
 
 // Whether some tree of the species would have given just these notes. That's narrower than `fits`,
 // since a species with no data for a feature is never ruled out by it, but never shows a form.
-spec fn could_give(species: Species, notes: [Observation]) -> Bool {
+pub spec fn could_give(species: Species, notes: [Observation]) -> Bool {
   every seen in notes {
     species.cells.get(seen.feature) is some(cell) and is_example(seen.form, cell)
   }
@@ -38,7 +38,7 @@ pub fn known_gaps(trees: Guide, notes: [Observation]) -> List<Bool> {
   gaps
 }
 
-fn Observation.could_be_of(self, species: Species) -> Bool {
+pub fn Observation.could_be_of(self, species: Species) -> Bool {
   match species.cells[@feature] {
     :missing => @form is none
     :one_of(forms) => @form is some(form) and forms.has(form)

@@ -59,9 +59,9 @@ pub spec fn might_rule_out(trees: Guide, one: Int, other: Int, feature: Int) -> 
     and any form in forms { cannot_have(rival, feature, form) }
 }
 
-// Whether the look might leave fewer species than the notes do.
+// Whether the look might leave fewer species than the notes do. One at a known gap can't.
 pub spec fn is_useful(trees: Guide, notes: [Observation], feature: Int) -> Bool {
-  any one in 0..trees.species.size {
+  not is_gap(trees, notes, feature) and any one in 0..trees.species.size {
     fits(trees, notes, one) and any other in 0..trees.species.size {
       fits(trees, notes, other) and might_rule_out(trees, one, other, feature)
     }

@@ -419,13 +419,13 @@ test "each species' page has its own row of the table" {
   }
 }
 
-test "a row says no data once her notes settle it, though a hint may still suggest it" {
+test "a row says no data once her notes settle it, and a hint then passes over it" {
   trees = guide_csv.read("tree,bark,scent\nAsh,smooth,?\nElm,?,sweet\nLime,?,sour")
   app = dealing(Frozen.of(trees), 0, :winter)
   (keys, expected) = each(
     ("", "scent ?"),
     ("bark\r", "scent no data"),
-    ("bark\r?\r", "3 species fit your notes. Try the scent."),
+    ("bark\r?\r", "3 species fit your notes. No look in winter can rule out more"),
     ("bark\rash\rn", "scent ?"),
   )
   expect words_after(app, keys).contains(expected)
