@@ -640,3 +640,29 @@ test "a hint takes a gap while its row says ?, and passes over it afterwards" {
   )
   expect play_winter(trees, 2, lines).contains(expected)
 }
+
+fn with_seasons(cell: Str) -> Text { "species,bark\n(seasons),{cell}\nAsh,smooth\n" }
+
+test "seasons can be written as the field guide has them" {
+  (cell, seasons) = each(
+    ("all year", "spring summer autumn winter"),
+    ("All Year", "spring summer autumn winter"),
+    ("autumn and winter", "autumn winter"),
+    ("autumn or winter", "autumn winter"),
+    (`"spring, summer or autumn"`, "spring summer autumn"),
+  )
+  season = each(Season.all).name
+  screen = play(with_seasons(cell), "--season {season} --seed 2", "bark\r")
+  expect screen.contains("bark: smooth") == seasons.contains(season)
+}
+
+test "other wordings of the seasons are refused" {
+  (cell, quoted) = each(
+    ("all but winter", "all but winter"),
+    ("and", "and"),
+    ("autumn and", "and"),
+    ("spring to autumn", "to"),
+  )
+  expect refusal(with_seasons(cell))
+    == "line 2: \"{quoted}\" isn't spring, summer, autumn, winter or all"
+}
