@@ -1,4 +1,5 @@
 import random { Rng }
+import ./phrases
 
 fn cell_of(text: Str) -> Cell {
   read("tree,bark,buds\nAsh,{text},black\n").species[0].cells[0]
@@ -44,6 +45,45 @@ test "a range of seasons or a doubtful one is refused, and not read as a list" {
   )
   expect refusal("tree,buds\n(seasons),{cell}\nAsh,black")
     == "line 2: \"{word}\" isn't spring, summer, autumn, winter or all"
+}
+
+fn with_seasons(cell: Str) -> Text { "tree,buds\n(seasons),\"{cell}\"\nAsh,black" }
+
+test "any seasons are read back from the field guide's words for them" {
+  bits = each(1..16)
+  seasons = Season.all.filter(season => ((bits >> Int(season)) & 1) == 1)
+  feature = Feature { names: ["buds"], seasons }
+  expect read(with_seasons(phrases.when_visible(feature).trim_prefix("in "))).features == [feature]
+}
+
+test "a wording of the seasons is read just when it's all year or a plain list" {
+  choices: List<Str> = ["", "All", "year", "and", "OR", "but", "spring", "Winter"]
+  words = [each(choices), each(choices), each(choices), each("", "or", "Winter")].filter(
+    word => not word.is_empty()
+  )
+  cell = words.join(" ")
+  shape = words
+    .map(word => match word {
+      "spring" | "Winter" => "s"
+      "and" | "OR" | "or" => "&"
+      else => "x"
+    })
+    .join("")
+
+  if cell is "" | "All" | "All year" {
+    expect read(with_seasons(cell)).features[0].seasons == Season.all
+  } else if shape is "s" | "ss" | "sss" | "ssss" | "s&s" | "s&ss" | "ss&s" {
+    expect read(with_seasons(cell)).features[0].seasons
+      == Season.all.filter(season => cell.lower_ascii().contains(season.name))
+  } else {
+    quoted = if words.has("All") { "{cell}\" " } else { "" }
+    expect refusal(with_seasons(cell)).starts_with("line 2: \"{quoted}")
+  }
+}
+
+test "all in any other punctuation is refused, with the whole cell" {
+  cell = each("all-year", "all/year", "all year?", "(All)", "winter, nearly all")
+  expect refusal(with_seasons(cell)).starts_with("line 2: \"{cell}\" isn't")
 }
 
 test "case, spacing and repeats don't make a new form" {
