@@ -30,7 +30,7 @@ None.
 - Characters that can't be seen, such as a zero-width space or a soft hyphen, are dropped from the table and ignored in a typed line.
 - `and/or` separates forms as `or` does. A list that can't be split for sure is refused: one that starts with `either`, one that's split inside brackets, and one with a stray `or` or `and` beside a `/`.
 - A comma or a semicolon is refused anywhere in a form, as in `smooth,` or `1,5 cm`, and so are those of East Asian and Arabic keyboards. A line break is allowed around a form, such as after a `/`, and inside the words for missing data.
-- Seasons are listed one by one, between spaces, commas, `;`, `/`, `&` or `+`. Any other mark is refused, so a range such as `spring-autumn` is.
+- Seasons are listed one by one, between spaces, commas, `;`, `/`, `&` or `+`, and one `and` or `or` may stand between two of them. Any other mark or word is refused, so a range such as `spring-autumn` is. `all` and `all year` have to stand alone, and any other wording with `all` is quoted whole when it's refused.
 - A row that begins with `seasons`, `tip`, `forms` or `form` without its round brackets is refused, and so is a second copy of any of those rows.
 - A cell with only spaces or characters that can't be seen is empty, so it doesn't make a section's title a species.
 - A form that isn't listed is reported in lower case, at its species' line. Only one mistake is reported, and a species above the `(forms)` row is checked when that row is reached.

@@ -64,7 +64,7 @@ A table has a column for each feature and a row for each species:
 - A row with a name and only empty cells is refused, since it may be a section's title. For a species with no data at all, put `?` in a cell.
 - Forms are compared as they're spelled, apart from case, extra spaces and invisible characters.
 - The `(forms)` row lists the forms that each feature may have, written as in a species' cell. A species with any other form is refused, so add a new form there first. Missing data is always allowed, and an empty cell or a `?` in this row leaves its feature unchecked. A listed form that no species has is never shown.
-- The `(seasons)`, `(tip)` and `(forms)` rows are optional, and can be anywhere below the headings. List a feature's seasons one by one, and not as a range. A feature with no seasons can be seen all year.
+- The `(seasons)`, `(tip)` and `(forms)` rows are optional, and can be anywhere below the headings. List a feature's seasons one by one, as in `autumn winter` or `spring, summer or autumn`, and not as a range. A feature with `all`, `all year` or no seasons can be seen all year.
 
 ## Limits
 - Without a `(forms)` row, any other wording is taken as a form, just as it's spelled, so `double toothed` and `double-toothed` rule each other out. A feature's page in the field guide shows any that were spelled in two ways. The built-in table has the row, so a printed copy is checked from the start.

@@ -351,11 +351,22 @@ fn read_seasons(cell: Str) -> List<Season> {
   claim if succeeds { not result.is_empty() }
 
   text = folded(cell)
-  words = text.split_in(between_seasons).filter(word => not word.is_empty())
-  if cell.is_empty() or words == ["all"] { return copy Season.all }
-  if words.is_empty() { fail Mistake.unknown_season(cell) }
+  if cell.is_empty() or text.trim_chars(between_seasons) is "all" | "all year" {
+    return copy Season.all
+  }
 
-  named = words.map(word => Season.from_name(word) else fail Mistake.unknown_season(word))
+  words = text.split_in(between_seasons).filter(word => not word.is_empty())
+  if words.is_empty() or wording.key_words(cell).has("all") { fail Mistake.unknown_season(cell) }
+
+  var named = List<Season>()
+  for at, word in words {
+    invariant at == 0 or not named.is_empty()
+
+    is_between = 0 < at < words.size - 1 and Season.from_name(words[at - 1]) is not none
+    if is_between and word is "and" | "or" { continue }
+    named.push(Season.from_name(word) else fail Mistake.unknown_season(word))
+  }
+
   Season.all.filter(season => named.has(season))
 }
 
