@@ -1,7 +1,7 @@
 # Notes
 
 ## Open questions
-None.
+- Should `NA` beside other words be refused? It's missing data alone, but `pale na spodzie` has to stay a form. So it's refused only where punctuation sets it off, and `NA evergreen` is a form, which can rule its species out.
 
 ## Rules that must always hold
 1. A species is ruled out only by something that I saw and that it can't have. Missing data never rules it out, even with a remark beside it.
@@ -27,7 +27,7 @@ None.
 - Where the table has no data for the hidden tree's feature, the look says so, and rules nothing out. It never shows a made-up form.
 - A feature that's in season and not yet inspected says `no data` just when a look would find none on every tree that could have given her notes. Such a tree's species has each form that she saw, and has no data where she found none. That rules no species out, for a hint or a verdict. Any other gap says `?` until her notes settle it, because of rule 6.
 - `n/a`, `unknown`, `not known`, `not recorded` and `no data` also mean missing data, however they're punctuated, and so does punctuation alone, such as a dash, `...` or `*`. `missing`, `none` and symbols such as `+` are ordinary forms. A cell is refused if it has a `?` or a full-width `？` beside a form, or any of those five as whole words beside another word, as in `smooth / unknown`, `n/a - evergreen` or `not known to peel`. `NA` is a word in some languages, so beside others it's refused only where a separator, brackets, a colon or a dash sets it off, as in `NA - evergreen`.
-- Characters that can't be seen, such as a zero-width space or a soft hyphen, are dropped from the table and ignored in a typed line.
+- Characters that can't be seen, such as a zero-width space or a soft hyphen, are dropped from the table and ignored in a typed line. Control characters aren't.
 - `and/or` separates forms as `or` does. A list that can't be split for sure is refused: one that starts with `either`, one that's split inside brackets, and one with a stray `or` or `and` beside a `/`.
 - A comma or a semicolon is refused anywhere in a form, as in `smooth,` or `1,5 cm`, and so are those of East Asian and Arabic keyboards. A line break is allowed around a form, such as after a `/`, and inside the words for missing data.
 - Seasons are listed one by one, between spaces, commas, `;`, `/`, `&` or `+`, and one `and` or `or` may stand between two of them. Any other mark or word is refused, so a range such as `spring-autumn` is. `all` and `all year` have to stand alone, and any other wording with `all` is quoted whole when it's refused.
@@ -35,7 +35,7 @@ None.
 - A cell with only spaces or characters that can't be seen is empty, so it doesn't make a section's title a species.
 - A form that isn't listed is reported in lower case, at its species' line. Only one mistake is reported, and a species above the `(forms)` row is checked when that row is reached.
 - In a name or a heading, pairs of round brackets may be nested, and a bracket with no partner doesn't stop a `/` from separating names. `and/or` is part of a name in any case, but only as whole words with no space at the `/`.
-- No two features or species may share a name, ignoring case and punctuation.
+- No two features or species may share a name, ignoring case, punctuation and symbols.
 - A tree is named once. Part of a species' name only fills in the rest, and needs a second Enter.
 - A name may be typed in a sentence. One that fits two names, as `is it a tulip tree?` fits Tulip and Tulip tree, is ambiguous.
 - A request that's unknown, ambiguous or out of season costs nothing.

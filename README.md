@@ -68,10 +68,14 @@ A table has a column for each feature and a row for each species:
 
 ## Limits
 - Without a `(forms)` row, any other wording is taken as a form, just as it's spelled, so `double toothed` and `double-toothed` rule each other out. A feature's page in the field guide shows any that were spelled in two ways. The built-in table has the row, so a printed copy is checked from the start.
+- Without a `(forms)` row, a control character makes a new form, and `İ` and `ß` don't match their other case.
+- `NA` with a remark and nothing to set it off, as in `NA evergreen`, is taken as a form, since it's a word in some languages.
+- A `-` is missing data, even in a column of `+`, so write `yes` and `no`.
+- Names can't differ only in a symbol, such as `♂` and `♀`.
 - `/` and `or` always split a cell's forms, so write `0.5 inch` for `1/2 inch`.
-- A real species' row can be taken for headings, by the rule above, as `Hawthorn,thorns` is under `species,thorns`. Reword it, as in `Hawthorn,thorny`.
+- A real species' row can be taken for headings, by the rule above about a second heading row, as `Hawthorn,thorns` is under `species,thorns`. Reword it, as in `Hawthorn,thorny`.
 - Commas in the headings of a semicolon table can make it be misread, so avoid them. So can semicolons in the headings of a comma table, or either in those of a table with tabs.
-- The typed line needs a terminal of seven rows, and the whole score needs about 50 columns.
+- The typed line needs a terminal of seven rows, and the whole score needs about 50 columns. At 40 columns, a long reply is cut short.
 - On 2,000 species by 50 features, a hint or a verdict comes within a second. The time grows with the number of forms, so with more than about a dozen in every cell, a verdict can take longer.
 
 ## What's proved
@@ -87,14 +91,15 @@ The proofs are about calls that return, so they don't rule out a panic. They cov
 - An accepted name counts as identified just when no remaining lookalike could be excluded this season.
 - A line that's understood as a feature inspects that feature, and one that's understood as a species' whole name is judged and scored, once. Any other leaves the tree, the notes and the score as they were. Understanding the line is only tested.
 
-**The coach.** A look's average is how many species it would leave, on average. Working out and comparing the averages is only tested. A look is useless if it couldn't rule out any species that your notes allow.
+**The coach.** A look's average is how many species it would leave, on average. Working out and comparing the averages is only tested. A look is useless if it couldn't rule out any species that your notes allow, or if it's at one of the gaps below.
 - There's a best first look whenever a feature is in season. It's the one in season with the lowest average, and a tie goes to the earlier column. That the verdict gives that look is only tested.
 - A hint gives the number of species that your notes allow. Its look is in season, not yet inspected and not useless, and no other such look has a lower average. A tie goes to the earlier column. It tells you to name the tree just when there's no such look.
+- Neither a hint nor the coach's route takes a look at a feature that's a gap, given the notes before that look.
 - Following a hint uses up a feature, so the hints come to an end. Any name that your notes then allow is an identification.
 - A hint is worked out from the table, the season and your notes alone. Asking changes neither the tree nor the notes.
 - The verdict has each of your looks, in order. One is `wasted` just when it was useless, given the notes that you had before it.
 - The coach calls any other look `best` just when it's as good as the best next look, and otherwise names that look. That the verdict has the right one of those two marks for each look is only tested.
-- The count of trees on par rises just when a tree is identified, with no hint on that tree, in no more looks than the coach's route has. Working out the route is only tested.
+- The count of trees on par rises just when a tree is identified, with no hint on that tree, in no more looks than the coach's route has. That the route is the one that the hints would take is only tested.
 
 **The gaps in your notes:**
 - The quiz counts a feature as a gap just when it's missing for every species that could have given your notes. Such a species has each form that you saw, and no data where you found none.
@@ -107,24 +112,22 @@ The proofs are about calls that return, so they don't rule out a panic. They cov
 That a screen doesn't give the tree away by some other route is only tested.
 
 **Reading a table:**
-- In a table that's accepted, no form is blank, has a `?`, a `,` or a `;`, or is one of the words for missing data. A cell that's just such a word is read as missing. Every feature has a season.
+- In a table that's accepted, no form is blank, has a `?`, a `？`, a `,` or a `;`, or is one of the words for missing data. A cell that's just such a word is read as missing. Every feature has a season.
 - A cell that's read as forms has all of its parts, and no others.
 - A species' row adds that species, with each cell under its own feature. A row of the wrong width is refused, unless it's empty.
 - Where the `(forms)` row lists a feature's forms, no species is read with any other, whether it's above that row or below it. That check refuses a species for nothing else, so missing data always passes it.
 - The `(forms)` row lists just the forms in its cells, and changes no feature or species. No other row changes the list.
 - A table is accepted only if it was read to its end, and no row was found to have a mistake.
 
-It isn't proved that missing data is noticed beside other words in a cell, and sometimes it isn't: `n/a - evergreen` is read as two forms, which can rule the species out (see REVIEWS.md).
-
-Parsing the CSV, tidying a cell, splitting it into parts and dropping its punctuation aren't proved, and nor is the list of words for missing data. Telling a species' row from the others, reading the right seasons, refusing a second `(forms)` row and handing the rows that were read to the quiz are only tested. A reader that refused every table, or took every cell as missing, would also meet the rules above, so it's tests that show that a good table is read in full.
+Parsing the CSV, tidying a cell, splitting it into parts and dropping its punctuation aren't proved, and nor is the list of words for missing data. Noticing missing data beside other words in a cell, telling a species' row from the others, reading the right seasons, refusing a second `(forms)` row and handing the rows that were read to the quiz are only tested. A reader that refused every table, or took every cell as missing, would also meet the rules above, so it's tests that show that a good table is read in full.
 
 ## What's only tested
-- **From a table's text to the verdict.** Generated tables are written in varied spellings and layouts, and rounds on them are compared with a plain model. That covers the seasons row too.
+- **From a table's text to the verdict.** Generated tables are written in varied spellings and layouts, and rounds on them are compared with a plain model. That covers the seasons row too, and any seasons are read back from the field guide's words for them.
 - **The coaching.** On generated tables, the hints, the marks, the route and the trees on par are compared with a slow model that tries every tree.
 - **The rows that say `no data`.** On generated tables, the notes on the screen are compared with a slow model that tries every tree.
 - **That the `(forms)` row doesn't change play.** Generated tables, and the built-in one, give the same guide with the row as without it.
 - **Refusals.** Each kind of mistake is tried, and slips in a species' row of a generated table have to be reported at their line, as do a form that isn't listed, a second heading row, a section's title, and a mislabelled or repeated row about the features.
-- **How a cell is written.** Invisible characters change nothing, punctuation doesn't turn missing data into a form, and a list gives just its forms or is refused, in each of the styles that are tried. A line break is refused just when it's inside a form, and a name stays whole inside its brackets and across an `or`.
+- **How a cell is written.** Invisible characters change nothing, neither punctuation nor a remark turns missing data into a form, and a list gives just its forms or is refused, in each of the styles that are tried. A line break is refused just when it's inside a form, and a name stays whole inside its brackets and across an `or`.
 - **That the screens don't give the tree away.** The same keys are pressed for trees that differ only in what wasn't inspected, in every season, and the text, styles and cursor have to match.
 - **What the screens show,** including every lookalike under its observation, each count of the score under its own name, and the notes and the field guide's pages against the table. Forms have to stay in view beside long names, from 40 columns up.
 - Understanding what you type, the averages and the counts in the review, that trees are drawn evenly, and the command line.
