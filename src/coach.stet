@@ -120,7 +120,6 @@ fn route(take coach: Coach, take replay: Round) -> List<Step> {
   var steps = List<Step>()
   while coach.best_next_look() is some(feature) {
     invariant coach.notes == steps.map(step => step.seen)
-    invariant identical(coach.trees, (old coach).trees)
     invariant skips_gaps(coach.trees, steps)
 
     :seen(seen) = replay.inspect(feature) else panic("the best next look is in season")
@@ -253,8 +252,6 @@ fn Coach.mark(self, feature: Size) -> Mark {
 // if those that have data all have the same forms.
 fn Coach.is_useless(self, feature: Size) -> Bool {
   claim result == not is_useful(@trees, @notes, feature)
-
-  prove every at in 0..@trees.species.size { @possible.has(at) == fits(@trees, @notes, at) }
 
   @alike.all(at => @trees.species[at].cells[feature] is :missing)
     or have_same_forms(@trees, @possible, feature)

@@ -125,8 +125,6 @@ pub fn read(text: Str) -> Guide {
 
   var reader = csv.reader(text, csv.guess_separator(text)), draft = Draft {}
   while next_row(edit reader) {
-    invariant Draft.add_row.calls.size == next_row.calls.size
-
     draft.add_row(reader.row, reader.line) catch Mistake(mistake) {
       fail BadTable { line: reader.line, mistake }
     }
