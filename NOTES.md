@@ -1,8 +1,5 @@
 # Notes
 
-## Open questions
-- Should `NA` beside other words be refused? It's missing data alone, but `pale na spodzie` has to stay a form. So it's refused only where punctuation sets it off, and `NA evergreen` is a form, which can rule its species out.
-
 ## Rules that must always hold
 1. A species is ruled out only by something that I saw and that it can't have. Missing data never rules it out, even with a remark beside it.
 2. The tree in front of me is never ruled out, and its own name is always accepted.
