@@ -1,6 +1,6 @@
 import random
 import ./guide_csv
-import ./samples { bark, beech, buds, leaf_edge, small_guide }
+import ./helpers/samples { bark, beech, buds, leaf_edge, small_guide }
 
 fn best_first_look(trees: Guide, season: Season) -> FirstLook? {
   Coach.new(Frozen.of(trees), season).best_first_look()

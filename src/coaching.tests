@@ -3,6 +3,7 @@
 import ./app { App }
 import ./coach { Hint, Mark }
 import ./guide_csv
+import ./helpers/quiz { enter }
 
 const feature_count = 5
 
@@ -91,11 +92,6 @@ fn Plan.mark(self, notes: [Note], feature: Size) -> Mark {
   }
 }
 
-fn App.enter(edit self, line: Str) {
-  @typed = line
-  @submit()
-}
-
 fn App.notes(self) -> List<Note> {
   @round.observations.map(seen => Note {
     feature: seen.feature,
@@ -104,7 +100,7 @@ fn App.notes(self) -> List<Note> {
 }
 
 fn App.ask(edit self) -> Hint {
-  @enter("?")
+  enter(edit self, "?")
   :hint(hint) = @reply else panic("it wasn't taken as a hint")
   hint
 }
@@ -112,7 +108,7 @@ fn App.ask(edit self) -> Hint {
 test "each hint is the one that trying every tree finds" (plan: Plan, looks: Looks) {
   var app = plan.quiz()
   for at in 0..=looks.size {
-    if at > 0 { app.enter("part {looks[at - 1]}") }
+    if at > 0 { enter(edit app, "part {looks[at - 1]}") }
     notes = app.notes()
     expect app.ask() == Hint { fitting: plan.fitting(notes).size, feature: plan.best_next(notes) }
   }
@@ -123,24 +119,24 @@ test "after any looks, the hints lead to where any name that fits is identified"
   looks: Looks,
 ) {
   var app = plan.quiz()
-  for feature in looks { app.enter("part {feature}") }
+  for feature in looks { enter(edit app, "part {feature}") }
   while app.ask().feature is some(feature) {
     before = app.round.observations.size
-    app.enter("part {feature}")
+    enter(edit app, "part {feature}")
     expect app.round.observations.size == before + 1
   }
 
   for species in plan.fitting(app.notes()) {
     var answered = copy app
-    answered.enter("kind {species}")
+    enter(edit answered, "kind {species}")
     expect answered.verdict?.outcome == :identified
   }
 }
 
 test "each look is marked by the notes that came before it" (plan: Plan, looks: Looks) {
   var app = plan.quiz()
-  for feature in looks { app.enter("part {feature}") }
-  app.enter("kind 0")
+  for feature in looks { enter(edit app, "part {feature}") }
+  enter(edit app, "kind 0")
   review = app.review else panic("the tree was named")
   notes = app.notes()
   expect review.looks.map(((step, _)) => step.seen) == app.round.observations
@@ -156,12 +152,12 @@ test "the coach's route is what following the hints takes on this very tree" (
   named: u8,
 ) {
   var followed = plan.quiz()
-  while plan.best_next(followed.notes()) is some(feature) { followed.enter("part {feature}") }
+  while plan.best_next(followed.notes()) is some(feature) { enter(edit followed, "part {feature}") }
 
   // Her own looks and her answer make no difference to it.
   var app = plan.quiz()
-  for feature in looks { app.enter("part {feature}") }
-  app.enter("kind {named % plan.rows.size}")
+  for feature in looks { enter(edit app, "part {feature}") }
+  enter(edit app, "kind {named % plan.rows.size}")
   review = app.review else panic("the tree was named")
   expect review.route.map(step => step.seen) == followed.round.observations
   for at, step in review.route {
@@ -180,11 +176,13 @@ test "the score counts the trees identified with no hint, in no more looks than 
   var app = plan.quiz(), on_par = 0
   for turn in turns {
     var followed = copy app
-    while plan.best_next(followed.notes()) is some(feature) { followed.enter("part {feature}") }
+    while plan.best_next(followed.notes()) is some(feature) {
+      enter(edit followed, "part {feature}")
+    }
 
-    if turn.has_hint { app.enter("?") }
-    for feature in turn.looks { app.enter("part {feature}") }
-    app.enter("kind {turn.named % plan.rows.size}")
+    if turn.has_hint { enter(edit app, "?") }
+    for feature in turn.looks { enter(edit app, "part {feature}") }
+    enter(edit app, "kind {turn.named % plan.rows.size}")
 
     took = Set.of(turn.looks.filter(feature => plan.out_of_season != feature)).size
     if app.verdict?.outcome == :identified and not turn.has_hint and took <= followed.notes().size {

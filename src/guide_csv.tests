@@ -1,13 +1,9 @@
 import random { Rng }
+import ./helpers/writing { one_of, refusal, ways_to_say_missing }
 import ./phrases
 
 fn cell_of(text: Str) -> Cell {
   read("tree,bark,buds\nAsh,{text},black\n").species[0].cells[0]
-}
-
-fn refusal(text: Str) -> Text {
-  _ = read(text) catch e { return e.message() }
-  "accepted"
 }
 
 test "a table gives features, seasons, tips and species" {
@@ -101,11 +97,6 @@ test "the usual ways to say that data is missing aren't taken as forms" {
   expect cell_of("none") == :one_of(["none"]) and cell_of("missing") == :one_of(["missing"])
 }
 
-const ways_to_say_missing: [Str] = [
-  "?", "-", "--", "–", "—", "N/A", "n / a", "#N/A", "n.a.", "NA", "No data", "Unknown",
-  "Not known", "not recorded",
-]
-
 test "missing data is still missing beside a stray slash" {
   word = each(ways_to_say_missing)
   expect cell_of(each("{word}", "{word}/", "/ {word}")) == :missing
@@ -119,8 +110,9 @@ test "missing data is still missing in other punctuation" {
 test "a cell that mixes forms with missing data is refused" {
   word = each(ways_to_say_missing)
   cell = each("smooth / {word}", "{word} or smooth", "smooth/{word}/scaly")
+  quoted = cell.words().list().join(" ")
   expect refusal("tree,bark\nAsh,{cell}")
-    == "line 2: \"{cell}\" mixes forms with missing data. For missing data, write ? alone"
+    == "line 2: \"{quoted}\" mixes forms with missing data. For missing data, write ? alone"
 }
 
 // Returns up to two of Unicode's punctuation marks, which are often ASCII.
@@ -165,8 +157,6 @@ test "punctuation never turns missing data into a form, or a form into missing d
     }
   }
 }
-
-fn one_of(choices: [Str], edit rng: Rng) -> Str { choices[rng.below(choices.size)] }
 
 // Returns what might stand between two words. An apostrophe alone would make them one.
 fn some_gap(edit rng: Rng) -> Text {

@@ -3,6 +3,8 @@ import sockets { FakeSignals }
 import system { FakeDisk, FakeEnv, FakeLog, FakeStdin, FakeStdout }
 import unix { FakeTerminal }
 import extra/tui
+import ./helpers/keys { ctrl_c, ctrl_q, down, end }
+import ./helpers/quiz { peek_at_species, words_of }
 import ./wording
 
 with Env = FakeEnv.new(),
@@ -17,14 +19,14 @@ test "Ctrl-Q quits, and the terminal is put back" {
   // If the key were lost, the program would rightly keep running.
   run_as_written()
   Stdin.after(1s, "bark\r")
-  Stdin.after(2s, "\x11")
+  Stdin.after(2s, ctrl_q)
   expect main() == 0 and Terminal.mode is :normal
   expect Stdout.out.contains("bark: ")
 }
 
 test "Ctrl-C isn't a success" {
   run_as_written()
-  Stdin.after(1s, "\x03")
+  Stdin.after(1s, ctrl_c)
   expect main() == 130
 }
 
@@ -50,7 +52,7 @@ test "the learner's own table and season are used" {
   use_table("tree,needles\nYew,flat")
   Stdin.after(1s, "needles\r")
   Stdin.after(2s, "yew\r")
-  Stdin.after(3s, "\x11")
+  Stdin.after(3s, ctrl_q)
   expect main() == 0
   expect ["winter", "needles: flat", "Identified!"].all(text => Stdout.out.contains(text))
 }
@@ -70,9 +72,9 @@ test "a seed chooses the season and the tree" {
   round = App.new(Frozen.of(guide_csv.read(guide_csv.built_in)), none, seed).round
   Env.arguments = ["--seed", "{seed}"]
   Stdin.after(1s, "ash\r")
-  Stdin.after(2s, "\x11")
+  Stdin.after(2s, ctrl_q)
   expect main() == 0 and last_screen().contains("The tree in {round.season.name}")
-  expect last_screen().contains("It was {round.guide.species[round.name(0).hidden].name()}")
+  expect last_screen().contains("It was {round.guide.species[peek_at_species(round)].name()}")
 }
 
 test "a table with a mistake is refused before the screen is taken" {
@@ -114,15 +116,15 @@ fn play(table_text: Str, options: Str, keys: Str) -> Text {
   Fs.files["mine.csv"] = copy table_text.bytes
   Env.arguments = "mine.csv {options}".words().map(word => "{word}")
   Stdin.after(1s, keys)
-  Stdin.after(2s, "\x11")
+  Stdin.after(2s, ctrl_q)
   expect main() == 0
-  wording.tidy(last_screen().replace("│", " "))
+  words_of(last_screen())
 }
 
 // Returns what's said of a table that has to be refused before the quiz starts.
 fn refusal(table_text: Str) -> Text {
   use_table(table_text)
-  Stdin.after(1s, "\x11")
+  Stdin.after(1s, ctrl_q)
   expect main() == 1 and Stdout.out.is_empty()
   [line] = Log.lines else panic("a refusal is one line")
   line.strip_prefix("ask-tree: in the table, ") else panic("it wasn't about the table")
@@ -202,7 +204,7 @@ test "a form that isn't listed is refused at its own line, though the list comes
 
 test "listed forms and missing data are accepted, and a form that no species has isn't shown" {
   trees = "species,bark,buds\nAsh,smooth,?\nElm,{each("SCALY", "?", "")},?\n{bark_forms.trim()},"
-  keys = each("bark\r", "\t", "\t\x1b[B\x1b[B", "\t\x1b[F", "bark\rElm\r", "Ash\r")
+  keys = each("bark\r", "\t", "\t{down}{down}", "\t{end}", "bark\rElm\r", "Ash\r")
   _ = play(trees, "--seed 7", keys)
   expect last_screen().contains("smooth") or last_screen().contains("Elm")
   expect not last_screen().contains("grey")
@@ -213,7 +215,7 @@ fn with_smooth_bark(rows: Str) -> Text {
 }
 
 test "a feature with no listed forms isn't checked" {
-  expect play(with_smooth_bark("(forms),smooth,"), "", "\t\x1b[F").contains("buds anything at all")
+  expect play(with_smooth_bark("(forms),smooth,"), "", "\t{end}").contains("buds anything at all")
 }
 
 test "a forms row is refused without its brackets, or a second time" {

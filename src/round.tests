@@ -1,5 +1,7 @@
 import ./guide_csv
-import ./samples { ash, bark, beech, buds, elm, english_oak, leaf_edge, sessile_oak, small_guide }
+import ./helpers/samples {
+  ash, bark, beech, buds, elm, english_oak, leaf_edge, sessile_oak, small_guide,
+}
 
 fn round_with(hidden: Size, season: Season, looks: [Size] = [], seed: Int = 0) -> Round {
   var rng = random.new(seed)

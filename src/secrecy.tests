@@ -5,8 +5,9 @@ import extra/tui { Run }
 import ./app { App }
 import ./guide { Guide, Season }
 import ./guide_csv
-import ./samples { dealing }
-import ./view
+import ./helpers/keys { down, end, escape, home, left, page_down, right, up }
+import ./helpers/quiz { enter, peek_at_species, render }
+import ./helpers/samples { dealing }
 
 // The keys inspect the bark, which is the same on every tree, and the buds, on which there's no
 // data. The trees differ in their twigs, which aren't asked for, and in their fruit, which is never
@@ -32,15 +33,14 @@ fn every_tree(season: Season, is_second_tree: Bool) -> List<App> {
   for seed in 0..200 {
     var app = App.new(trees, season, seed)
     if is_second_tree {
-      app.typed = "Ash"
-      app.submit()
+      enter(edit app, "Ash")
       app.next_tree()
       if app.outcomes != [:mistaken] { continue }
     }
 
     var round = copy app.round
     :seen(twigs) = round.inspect(2) else panic("the twigs are always in season")
-    found[(round.name(0).hidden, twigs.form)] = app
+    found[(peek_at_species(round), twigs.form)] = app
     if found.size == 4 { return found.values() }
   }
 
@@ -55,7 +55,7 @@ fn screens(take app: App, presses: [Str], size: (Int, Int)) -> List<Screen> {
   var session = ui.Session.new(size), seen = List<Screen>()
   for at in 0..=presses.size {
     if at > 0 { session.send_keys(presses[at - 1], uses_alt: false) }
-    frame = session.render((edit provider) => with ui.View = edit provider { view.show(edit app) })
+    frame = render(edit session, edit app)
     expect app.verdict is none
     seen.push(Screen { rows: frame.runs(), cursor: frame.cursor })
   }
@@ -70,10 +70,8 @@ fn expect_no_clue(quizzes: [App], presses: [Str], size: (Int, Int)) {
   }
 }
 
-const down = "\x1b[B"
-
 // These bring each kind of reply and each kind of page. None names the tree or asks for its twigs.
-const keys: [Str] = [
+const safe_keys: [Str] = [
   "bark\r",
   "buds\r",
   "fruit\r",
@@ -81,20 +79,29 @@ const keys: [Str] = [
   "roots\r",
   "hint\r",
   "sess\r",
-  "\x1b",
+  escape,
   "\t",
   down,
-  "\x1b[A",
-  "\x1b[C",
-  "\x1b[D",
-  "\x1b[6~",
-  "\x1b[F",
+  up,
+  right,
+  left,
+  page_down,
+  end,
 ]
 
 test "no reply and no page of the guide gives a clue, in any season" {
-  whole_guide: List<Str> = ["\t", "\x1b[H", down, down, down, down, down, down, "\t"]
+  whole_guide: List<Str> = ["\t", home, down, down, down, down, down, down, "\t"]
   tour: List<Str> = [
-    "?\r", "bark\r", "buds\r", "hint\r", "fruit\r", "bark\r", "oak\r", "roots\r", "sess\r", "\x1b",
+    "?\r",
+    "bark\r",
+    "buds\r",
+    "hint\r",
+    "fruit\r",
+    "bark\r",
+    "oak\r",
+    "roots\r",
+    "sess\r",
+    escape,
     "\r",
   ]
   quizzes = every_tree(each(Season.all), each(false, true))
@@ -112,7 +119,7 @@ test "no run of keys gives a clue, at any size" (
 ) {
   expect_no_clue(
     every_tree(season, is_second_tree),
-    choices.map(choice => keys[choice % keys.size]),
+    choices.map(choice => safe_keys[choice % safe_keys.size]),
     (if is_narrow { 40 } else { 100 }, if is_short { 10 } else { 24 }),
   )
 }

@@ -8,18 +8,15 @@ import ./app { App }
 import ./coach
 import ./guide { Season }
 import ./guide_csv { BadTable, Mistake }
+import ./helpers/quiz { enter, peek_at_species, render }
+import ./helpers/writing { one_of, refusal, ways_to_say_missing }
 import ./request
 import ./round { Outcome }
-import ./view
 import ./wording
 
 const feature_names: [Str] = ["bark", "leaf edge", "buds"]
 const species_names: [Str] = ["Ash", "Beech", "Elm", "Père David's maple", "Yew"]
 const form_names: [Str] = ["pale grey", "café", "none"]
-
-const ways_to_say_missing: [Str] = [
-  "", " ", "?", "-", "N/A", "Unknown", " no  data", "not known", "(Not recorded)",
-]
 
 // Each bit is a form or a season. With none set, the data is missing, or it's seen all year.
 type FormBits = Int where 0 <= it < 8
@@ -46,10 +43,15 @@ fn Plan.cannot_have(self, species: Int, feature: Int, form: Text?) -> Bool {
   form is some(shown) and not forms.is_empty() and not forms.has(shown)
 }
 
-fn one_of(choices: [Str], edit rng: Rng) -> Text { choices[rng.below(choices.size)] }
-
 fn write_cell(take forms: List<Text>, edit rng: Rng) -> Text {
-  if forms.is_empty() { return one_of(ways_to_say_missing, edit rng) }
+  if forms.is_empty() {
+    is_blank = rng.below(4) == 0
+    return if is_blank {
+      one_of(["", " "], edit rng)
+    } else {
+      one_of(ways_to_say_missing, edit rng)
+    }
+  }
 
   rng.shuffle(edit forms)
   text = forms.join(one_of(["/", " / ", " or ", " OR ", " /\n", "\nor\n"], edit rng))
@@ -104,14 +106,9 @@ fn Plan.quiz(self, season: Season, seed: u8) -> App {
   App.new(Frozen.of(guide_csv.read(text)), season, seed)
 }
 
-fn App.enter(edit self, line: Str) {
-  @typed = line
-  @submit()
-}
-
 // Returns what the tree shows, or none if the feature is out of season or has no data.
-fn peek(take app: App, feature: Int) -> Text? {
-  app.enter(feature_names[feature])
+fn peek_at_form(take app: App, feature: Int) -> Text? {
+  enter(edit app, feature_names[feature])
   if app.reply is :looked(_, :seen(seen)) { seen.form } else { none }
 }
 
@@ -125,8 +122,8 @@ test "a round follows the table as it was written" (
   looks: Looks,
 ) {
   var app = plan.quiz(season, seed)
-  hidden = app.round.name(0).hidden
-  shown = List.filled_by(3, feature => peek(app, feature))
+  hidden = peek_at_species(app.round)
+  shown = List.filled_by(3, feature => peek_at_form(app, feature))
   for feature, form in shown {
     forms = plan.forms(hidden, feature)
     expect (form is not none) == (plan.is_in_season(feature, season) and not forms.is_empty())
@@ -134,7 +131,7 @@ test "a round follows the table as it was written" (
   }
 
   for feature in looks {
-    app.enter(feature_names[feature])
+    enter(edit app, feature_names[feature])
     expect (app.reply is :looked(_, :seen(_))) == plan.is_in_season(feature, season)
   }
 
@@ -145,7 +142,7 @@ test "a round follows the table as it was written" (
   accepted = everyone.filter(each => not [0, 1, 2].any(at => plan.cannot_have(each, at, shown[at])))
   for named in everyone {
     var answered = copy app
-    answered.enter(species_names[named])
+    enter(edit answered, species_names[named])
     verdict = answered.verdict else panic("the name wasn't understood")
     expect verdict.lookalikes.map(each => Int(each.species))
       == possible.filter(each => each != hidden)
@@ -182,8 +179,7 @@ fn Plan.showings(self, species: Int, feature: Int) -> List<Text?> {
 
 fn words_on_screen(take app: App) -> Text {
   var session = ui.Session.new((60, 16))
-  frame = session.render((edit provider) => with ui.View = edit provider { view.show(edit app) })
-  wording.tidy(frame.text())
+  wording.tidy(render(edit session, edit app).text())
 }
 
 test "a row says no data just when no tree that has looked like this one would show a form" (
@@ -196,7 +192,7 @@ test "a row says no data just when no tree that has looked like this one would s
   for looks in turns {
     var alike = plan.every_tree()
     for feature in looks {
-      app.enter(feature_names[feature])
+      enter(edit app, feature_names[feature])
       if app.reply is :looked(_, :seen(seen)) { alike.retain(tree => tree[feature] == seen.form) }
     }
 
@@ -205,7 +201,7 @@ test "a row says no data just when no tree that has looked like this one would s
       note: Text = if not plan.is_in_season(feature, season) {
         "not in {season.name}"
       } else if looks.any(look => look == feature) {
-        peek(app, feature) else "no data for this tree"
+        peek_at_form(app, feature) else "no data for this tree"
       } else if alike.all(tree => tree[feature] is none) {
         "no data"
       } else {
@@ -340,11 +336,6 @@ test "a row about the features is never read as a species, or as the headings" (
   }
 
   panic("it was accepted")
-}
-
-fn refusal(text: Str) -> Text {
-  _ = guide_csv.read(text) catch e { return e.message() }
-  "accepted"
 }
 
 // Returns a cell that has this name, in any case and punctuation, and perhaps among other names.

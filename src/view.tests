@@ -2,18 +2,16 @@
 import ./guide { Guide, Season, Species }
 import ./guide_csv
 import ./round { Observation, Outcome }
+import ./helpers/keys { backspace, ctrl_u, down, end, escape, left, page_down, right }
+import ./helpers/quiz { enter, peek_at_species, render, words_of }
+import ./helpers/samples { app_with, beech, dealing, elm, english_oak }
 import ./wording
-import ./samples { app_with, beech, dealing, elm, english_oak }
-
-fn render(edit session: ui.Session, edit app: App) -> Text {
-  session.render((edit provider) => with ui.View = edit provider { show(edit app) }).text()
-}
 
 // Returns the text on the screen after these keys are typed.
 fn screen_after(take app: App, keys: Str, size: (Int, Int) = (80, 24)) -> Text {
   var session = ui.Session.new(size)
   session.send_keys(keys, uses_alt: false)
-  render(edit session, edit app)
+  render(edit session, edit app).text()
 }
 
 test "the notes say what can be inspected this season" {
@@ -48,11 +46,11 @@ test "the opening message says how to get a hint, even on a narrow screen" {
 test "a ? after a name that was filled in is part of that name, unless the line is cleared" {
   app = app_with(beech, :winter)
   expect screen_after(app, "bee\r?\r").contains("It was Beech.")
-  expect screen_after(app, "bee\r\x1b?\r").contains("5 species fit your notes.")
+  expect screen_after(app, "bee\r{escape}?\r").contains("5 species fit your notes.")
 }
 
 test "Escape clears the line" {
-  expect screen_after(app_with(beech, :winter), "roots\x1bbuds\r").contains("buds: pointed")
+  expect screen_after(app_with(beech, :winter), "roots{escape}buds\r").contains("buds: pointed")
 }
 
 test "naming the tree scores it, and n brings another" {
@@ -66,7 +64,7 @@ test "each outcome is counted under its own name" {
   var app = App.new(Frozen.of(guide_csv.read("tree,bark\nAsh,grey\nElm,brown")), none, 0)
   var session = ui.Session.new((80, 24))
   for outcome in [Outcome.guessed, :mistaken, :identified, :mistaken, :guessed, :mistaken] {
-    (own, other) = if app.round.name(0).hidden == 0 { ("ash", "elm") } else { ("elm", "ash") }
+    (own, other) = if peek_at_species(app.round) == 0 { ("ash", "elm") } else { ("elm", "ash") }
     session.send_keys(match outcome {
       :identified => "bark\r{own}\rn"
       :guessed => "{own}\rn"
@@ -76,7 +74,9 @@ test "each outcome is counted under its own name" {
     _ = render(edit session, edit app)
   }
 
-  expect render(edit session, edit app).contains("1 identified (1 on par), 2 guessed, 3 wrong")
+  expect render(edit session, edit app)
+    .text()
+    .contains("1 identified (1 on par), 2 guessed, 3 wrong")
 }
 
 test "the whole score is in view on a narrow screen" {
@@ -85,7 +85,7 @@ test "the whole score is in view on a narrow screen" {
 }
 
 test "the screen gives away nothing but what was inspected" {
-  keys = each("", "margin\r", "oak\r", "bee\r", "roots\r", "buds\x1b\t")
+  keys = each("", "margin\r", "oak\r", "bee\r", "roots\r", "buds{escape}\t")
   expect screen_after(app_with(each(0..5), :winter), keys)
     == screen_after(app_with(elm, :winter), keys)
 }
@@ -98,10 +98,7 @@ test "the notes and the replies don't say which species are still possible" {
   expect not ["Ash", "oak", "Beech", "Elm", " left"].any(text => screen.contains(text))
 }
 
-// Returns the screen's words without its borders, so that a test needn't know where lines wrap.
-fn words_after(take app: App, keys: Str) -> Text {
-  wording.tidy(screen_after(app, keys).replace("│", " "))
-}
+fn words_after(take app: App, keys: Str) -> Text { words_of(screen_after(app, keys)) }
 
 test "each verdict is explained" {
   (hidden, keys, expected) = each(
@@ -153,11 +150,8 @@ test "what she could have seen is listed first, and what nothing would separate 
 test "a verdict that's too long for the screen scrolls" {
   app = app_with(beech, :winter)
   expect not screen_after(app, "beech\r", (80, 10)).contains("Elm")
-  expect screen_after(app, "beech\r\x1b[F", (80, 10)).contains("Elm")
+  expect screen_after(app, "beech\r{end}", (80, 10)).contains("Elm")
 }
-
-const down = "\x1b[B"
-const right = "\x1b[C"
 
 test "the guide opens at the last feature inspected, and marks what was seen" {
   expect words_after(app_with(beech, :winter), "buds\r\t").contains("pointed (your tree): Beech")
@@ -182,7 +176,7 @@ test "a long page of the guide scrolls" {
 }
 
 test "a half-typed line is still there after the guide" {
-  back = each("\t", "\x1b")
+  back = each("\t", escape)
   expect screen_after(app_with(beech, :winter), "ba\t{back}rk\r").contains("bark: smooth")
 }
 
@@ -190,7 +184,7 @@ test "no run of keys breaks the screen, at any size" (choices: List<u8>, columns
   keys = [
     "\t",
     "\r",
-    "\x1b",
+    escape,
     "n",
     "b",
     "bark\r",
@@ -201,7 +195,7 @@ test "no run of keys breaks the screen, at any size" (choices: List<u8>, columns
     "é木",
     down,
     right,
-    "\x1b[F",
+    end,
   ]
   var app = app_with(beech, :winter), session = ui.Session.new((columns % 100, rows % 30))
   for choice in choices.first_items(40) {
@@ -228,7 +222,7 @@ test "the tree is drawn in leaf or bare, if there's room" {
 test "notes that don't fit scroll" {
   app = app_with(beech, :winter)
   expect not screen_after(app, "", (60, 12)).contains("buds")
-  expect screen_after(app, "\x1b[6~", (60, 12)).contains("buds")
+  expect screen_after(app, page_down, (60, 12)).contains("buds")
 }
 
 test "the typed line is in view from seven rows up" {
@@ -238,7 +232,7 @@ test "the typed line is in view from seven rows up" {
 // Returns the verdict's paragraphs, each as its words.
 fn paragraphs(screen: Str) -> List<Text> {
   screen.lines()
-    .map(line => wording.tidy(line.replace("│", " ")))
+    .map(line => words_of(line))
     .split_where(line => line.is_empty())
     .map(lines => lines.join(" "))
 }
@@ -255,7 +249,7 @@ test "every lookalike is on the screen, under its own separator" (
   }
 
   session.send_keys("{trees.species[choice % trees.species.size].name()}\r")
-  shown = paragraphs(render(edit session, edit app))
+  shown = paragraphs(render(edit session, edit app).text())
   verdict = app.verdict else panic("the tree wasn't named")
 
   expect shown.count(
@@ -310,21 +304,21 @@ test "each screen shows its forms, however long the names are" (
   app = dealing(Frozen.of(guide_csv.read(table_text)), 0, :winter)
   (keys, form) = each(
     ("bark\rroots\r", "zig"),  // the notes, once the reply has gone
-    ("\t\x1b[F", "zag"),       // the elm's page
+    ("\t{end}", "zag"),        // the elm's page
     ("ash\r", "zag"),          // the elm as a lookalike
   )
   expect screen_after(app, keys, (columns, 24)).contains(form)
 }
 
 test "the offer to name a species goes when the line is changed" {
-  change = each("\x1b", "\x1bash", "\x7f")
+  change = each(escape, "{escape}ash", backspace)
   expect not screen_after(app_with(beech, :winter), "bee\r{change}").contains("Press Enter again")
 }
 
 type Presses = List<u8> where it.size <= 8
 
 test "Enter names whichever species the screen offers" (presses: Presses) {
-  keys = ["bee\r", "sess\r", "\x1b", "\x7f", "\x15", "h", "elm", "\t\t", "\x1b[D"]
+  keys = ["bee\r", "sess\r", escape, backspace, ctrl_u, "h", "elm", "\t\t", left]
   typed = "bee\r" + presses.map(press => keys[press % keys.size]).join("")
   app = app_with(beech, :winter)
   offer = words_after(app, typed).cut_text("Press Enter again to name it ").1 else return
@@ -340,8 +334,7 @@ test "Enter names whichever species the screen offers" (presses: Presses) {
 fn after_looks(seed: u16, looks: [u8]) -> App {
   var app = App.new(Frozen.of(guide_csv.read(guide_csv.built_in)), none, seed)
   for look in looks {
-    app.typed = app.round.guide.features[look % app.round.guide.features.size].name()
-    app.submit()
+    enter(edit app, app.round.guide.features[look % app.round.guide.features.size].name())
   }
 
   app

@@ -1,7 +1,8 @@
 // A small guide for tests, and the positions of what's in it.
-import ./app { App }
-import ./guide { Guide, Season }
-import ./guide_csv
+import ../app { App }
+import ../guide { Guide, Season }
+import ../guide_csv
+import ./quiz { peek_at_species }
 
 pub const bark = 0
 pub const leaf_edge = 1
@@ -34,7 +35,7 @@ pub fn app_with(hidden: Size, season: Season) -> App { dealing(small_guide(), hi
 pub fn dealing(trees: Frozen<Guide>, hidden: Size, season: Season) -> App {
   for seed in 0..100 {
     app = App.new(trees, season, seed)
-    if app.round.name(hidden).hidden == hidden { return app }
+    if peek_at_species(app.round) == hidden { return app }
   }
 
   panic("no seed deals that species")
