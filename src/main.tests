@@ -3,7 +3,7 @@ import sockets { FakeSignals }
 import system { FakeDisk, FakeEnv, FakeLog, FakeStdin, FakeStdout }
 import unix { FakeTerminal }
 import extra/tui
-import ./helpers/keys { ctrl_c, ctrl_q, down, end }
+import ./helpers/keys { ctrl_c, ctrl_q, down, end, next_tree }
 import ./helpers/quiz { peek_at_species, words_of }
 import ./wording
 
@@ -122,7 +122,7 @@ fn play(table_text: Str, options: Str, keys: Str) -> Text {
 }
 
 // Returns what's said of a table that has to be refused before the quiz starts.
-fn refusal(table_text: Str) -> Text {
+fn refusal_at_start(table_text: Str) -> Text {
   use_table(table_text)
   Stdin.after(1s, ctrl_q)
   expect main() == 1 and Stdout.out.is_empty()
@@ -139,7 +139,7 @@ test "missing data in plain words doesn't rule a species out" {
 }
 
 test "missing data in plain words is refused beside a form" {
-  expect refusal(ash_and_elm("smooth / not known")).starts_with("line 3: ")
+  expect refusal_at_start(ash_and_elm("smooth / not known")).starts_with("line 3: ")
 }
 
 test "a name or a heading isn't cut inside its brackets" {
@@ -153,7 +153,7 @@ test "a name or a heading isn't cut inside its brackets" {
 
 test "a list that's written with commas, semicolons or lines is refused" {
   bark = each(`"smooth, scaly"`, "smooth; scaly", `"long, pointed / round"`, "\"smooth\nscaly\"")
-  message = refusal(ash_and_elm(bark))
+  message = refusal_at_start(ash_and_elm(bark))
   expect message.starts_with("line 3: ")
   expect message.ends_with("Put / between forms, or reword a single one")
 }
@@ -174,19 +174,19 @@ test "a name and a tip may have commas and semicolons" {
   expect play(trees, "", keys).contains(expected)
 }
 
-fn with_wych_elm(leaf_edge: Str) -> Text {
+fn built_in_and_wych_elm(leaf_edge: Str) -> Text {
   guide_csv.built_in
     + "Wych elm,ridged,alternate,hairy,?,oval,{leaf_edge},short,downy,purple tufts,?\n"
 }
 
 test "a second spelling of a form is refused in a copy of the built-in table" {
-  message = refusal(with_wych_elm("double toothed"))
+  message = refusal_at_start(built_in_and_wych_elm("double toothed"))
   expect message.starts_with("line 21: ")
   expect ["double toothed", "leaf edge", "double-toothed"].all(text => message.contains(text))
 }
 
 test "with the form spelled as it's listed, the species isn't ruled out" {
-  trees = with_wych_elm("double-toothed")
+  trees = built_in_and_wych_elm("double-toothed")
   screen = play(trees, "--season summer --seed 4", "leaf edge\rWych elm\r")
   expect screen.contains("It was Silver birch, not Wych elm.")
   expect screen.cut_text("5 lookalikes weren't ruled out.").1 is some(lookalikes)
@@ -197,7 +197,7 @@ const bark_forms = "(forms),Smooth or scaly / pale grey / dark grey\n"
 
 test "a form that isn't listed is refused at its own line, though the list comes later" {
   (bark, form) = each(("#REF!", "#ref!"), ("TBD", "tbd"), ("pale or dark grey", "pale"))
-  expect refusal(ash_and_elm(bark) + bark_forms)
+  expect refusal_at_start(ash_and_elm(bark) + bark_forms)
     == "line 3: \"{form}\" isn't one of the forms of bark: smooth / scaly / pale grey / dark grey. "
       + "A new form goes in the (forms) row"
 }
@@ -210,12 +210,13 @@ test "listed forms and missing data are accepted, and a form that no species has
   expect not last_screen().contains("grey")
 }
 
-fn with_smooth_bark(rows: Str) -> Text {
+fn above_two_smooth_species(rows: Str) -> Text {
   "species,bark,buds\n{rows}\nAsh,smooth,black\nElm,smooth,anything at all\n"
 }
 
 test "a feature with no listed forms isn't checked" {
-  expect play(with_smooth_bark("(forms),smooth,"), "", "\t{end}").contains("buds anything at all")
+  expect play(above_two_smooth_species("(forms),smooth,"), "", "\t{end}")
+    .contains("buds anything at all")
 }
 
 test "a forms row is refused without its brackets, or a second time" {
@@ -226,13 +227,13 @@ test "a forms row is refused without its brackets, or a second time" {
     ),
     ("(forms),smooth,\n(forms),smooth,", "line 3: there's already a (forms) row"),
   )
-  expect refusal(with_smooth_bark(rows)) == message
+  expect refusal_at_start(above_two_smooth_species(rows)) == message
 }
 
 const hint_and_helpston = "species,bark\nHint,smooth\nHelpston elm,ridged\n"
 
 test "a row called form is refused, as forms is" {
-  expect refusal(hint_and_helpston + "form,smooth\n")
+  expect refusal_at_start(hint_and_helpston + "form,smooth\n")
     == `line 4: "form" should be written (seasons), (tip) or (forms), in round brackets`
 }
 
@@ -240,30 +241,35 @@ test "a feature may still be called form" {
   expect play("species,form\nAsh,upright\n", "", "form\r").contains("form: upright")
 }
 
-// Enters each of the lines, which have commas between them, on a tree in winter.
-fn play_winter(table_text: Str, seed: Int, lines: Str) -> Text {
-  play(table_text, "--season winter --seed {seed}", lines.replace(", ", "\r") + "\r")
+// Enters each of the lines on a tree in winter.
+fn play_winter(table_text: Str, seed: Int, lines: [Str]) -> Text {
+  play(table_text, "--season winter --seed {seed}", lines.map(line => "{line}\r").join(""))
 }
 
 const name_it = "No look in winter can rule out more, so name the tree."
 
 test "the hints lead from the first look to the name" {
-  (seed, lines, reply) = each(
-    (3, "?", "16 species fit your notes. Try the buds. Look at the last few buds on a twig."),
-    (3, "?, buds, HINT", "3 species fit your notes. Try the branching. See whether"),
-    (3, "?, buds, HINT, branching, help", "2 species fit your notes. Try the bark."),
-    (3, "?, buds, HINT, branching, help, bark, ?", "1 species fits your notes. {name_it}"),
-    (2, "buds, bark, ?", "2 species fit your notes. {name_it}"),
+  (seed, lines, reply): (Int, List<Str>, Text) = each(
+    (3, ["?"], "16 species fit your notes. Try the buds. Look at the last few buds on a twig."),
+    (3, ["?", "buds", "HINT"], "3 species fit your notes. Try the branching. See whether"),
+    (3, ["?", "buds", "HINT", "branching", "help"], "2 species fit your notes. Try the bark."),
+    (
+      3,
+      ["?", "buds", "HINT", "branching", "help", "bark", "?"],
+      "1 species fits your notes. {name_it}",
+    ),
+    (2, ["buds", "bark", "?"], "2 species fit your notes. {name_it}"),
   )
   expect play_winter(guide_csv.built_in, seed, lines).contains(reply)
 }
 
 test "a hint doesn't make the look" {
-  screen = play_winter(guide_csv.built_in, 3, "?")
+  screen = play_winter(guide_csv.built_in, 3, ["?"])
   expect ["bark ?", "branching ?", "twigs ?", "buds ?"].all(note => screen.contains(note))
 }
 
-const with_lime = """
+// Seed 7 deals a smooth lime, on which no look in winter rules anything out.
+const overlapping_barks = """
   species,bark,buds,flowers
   (seasons),all,all,spring
   Ash,smooth / ridged,black,purple
@@ -272,15 +278,15 @@ const with_lime = """
   """
 
 test "the hints move on from a look that ruled nothing out" {
-  (lines, reply) = each(
-    ("?", "3 species fit your notes. Try the bark."),
-    ("?, bark", "bark: smooth"),
-    ("?, bark, ?", "3 species fit your notes. Try the buds."),
-    ("?, bark, ?, buds", "buds: no data for this tree"),
-    ("?, bark, ?, buds, ?", "3 species fit your notes. {name_it}"),
-    ("?, bark, ?, buds, ?, Elm", "Identified!"),
+  (lines, reply): (List<Str>, Text) = each(
+    (["?"], "3 species fit your notes. Try the bark."),
+    (["?", "bark"], "bark: smooth"),
+    (["?", "bark", "?"], "3 species fit your notes. Try the buds."),
+    (["?", "bark", "?", "buds"], "buds: no data for this tree"),
+    (["?", "bark", "?", "buds", "?"], "3 species fit your notes. {name_it}"),
+    (["?", "bark", "?", "buds", "?", "Elm"], "Identified!"),
   )
-  expect play_winter(with_lime, 7, lines).contains(reply)
+  expect play_winter(overlapping_barks, 7, lines).contains(reply)
 }
 
 test "a species called Hint keeps that word, and one that starts with Help doesn't" {
@@ -289,35 +295,35 @@ test "a species called Hint keeps that word, and one that starts with Help doesn
     ("help", "2 species fit your notes. Try the bark."),
     ("hint", "It was Helpston elm, not Hint."),
   )
-  expect play_winter(hint_and_helpston, 0, line).contains(reply)
+  expect play_winter(hint_and_helpston, 0, [line]).contains(reply)
 }
 
 test "each look is marked, however it turned out" {
-  (seed, lines, looks) = each(
+  (seed, lines, looks): (Int, List<Str>, Text) = each(
     (
       3,
-      "?, buds, HINT, branching, help, bark, ?, Norway maple",
+      ["?", "buds", "HINT", "branching", "help", "bark", "?", "Norway maple"],
       "3 left buds: plump and green best 2 left branching: opposite best 1 left bark: ridged best",
     ),
     (
       3,
-      "bark, branching, twigs, buds, Norway maple",
+      ["bark", "branching", "twigs", "buds", "Norway maple"],
       "8 left bark: ridged better: buds 3 left branching: opposite better: buds "
         + "3 left twigs: hairless better: buds 1 left buds: plump and green best",
     ),
     (
       3,
-      "buds, buds, flowers, xyz, bark, Norway maple",
+      ["buds", "buds", "flowers", "xyz", "bark", "Norway maple"],
       "3 left buds: plump and green best 1 left bark: ridged better: branching",
     ),
     (
       3,
-      "buds, twigs, bark, Norway maple",
+      ["buds", "twigs", "bark", "Norway maple"],
       "3 left buds: plump and green best 2 left twigs: hairless best 1 left bark: ridged best",
     ),
     (
       2,
-      "buds, bark, twigs, English oak",
+      ["buds", "bark", "twigs", "English oak"],
       "3 left buds: clustered at the tip best 2 left bark: ridged best "
         + "2 left twigs: hairless wasted",
     ),
@@ -326,7 +332,7 @@ test "each look is marked, however it turned out" {
 }
 
 test "a look that found no data can be the best" {
-  expect play_winter(with_lime, 7, "?, bark, ?, buds, ?, Elm")
+  expect play_winter(overlapping_barks, 7, ["?", "bark", "?", "buds", "?", "Elm"])
     .contains("3 left bark: smooth best 3 left buds: no data for this tree best")
 }
 
@@ -334,31 +340,31 @@ const maple_route = "The coach's route: 3 left buds: plump and green 2 left bran
   + "1 left bark: ridged Best first look"
 
 test "each verdict gives par, and the coach's route unless she took it" {
-  (lines, opening, has_route) = each(
+  (lines, opening, has_route): (List<Str>, Str, Bool) = each(
     (
-      "?, buds, HINT, branching, help, bark, ?, Norway maple",
+      ["?", "buds", "HINT", "branching", "help", "bark", "?", "Norway maple"],
       "Identified! It was Norway maple. You took 3 looks. Par was 3. You had a hint. Your",
       false,
     ),
     (
-      "bark, branching, twigs, buds, Norway maple",
+      ["bark", "branching", "twigs", "buds", "Norway maple"],
       "Identified! It was Norway maple. You took 4 looks. Par was 3. Your",
       true,
     ),
     (
-      "buds, buds, flowers, xyz, leaf, bark, Norway maple",
+      ["buds", "buds", "flowers", "xyz", "leaf", "bark", "Norway maple"],
       "You took 2 looks. Par was 3. Your",
       true,
     ),
-    ("buds, twigs, bark, Norway maple", "You took 3 looks. Par was 3. Your", true),
-    ("buds, bark, branching, Norway maple", "You took 3 looks. Par was 3. Your", true),
+    (["buds", "twigs", "bark", "Norway maple"], "You took 3 looks. Par was 3. Your", true),
+    (["buds", "bark", "branching", "Norway maple"], "You took 3 looks. Par was 3. Your", true),
     (
-      "buds, Norway maple",
+      ["buds", "Norway maple"],
       "a guess. It was Norway maple. You took 1 look. Par was 3. 2 look",
       true,
     ),
     (
-      "buds, Sycamore",
+      ["buds", "Sycamore"],
       "It was Norway maple, not Sycamore. You took 1 look. Par was 3. 2 look",
       true,
     ),
@@ -369,53 +375,64 @@ test "each verdict gives par, and the coach's route unless she took it" {
 }
 
 test "par stops where the season can't tell two species apart" {
-  (lines, took) = each(("buds, bark, twigs, English oak", 3), ("buds, bark, English oak", 2))
+  (lines, took): (List<Str>, Int) =
+    each((["buds", "bark", "twigs", "English oak"], 3), (["buds", "bark", "English oak"], 2))
   screen = play_winter(guide_csv.built_in, 2, lines)
   expect screen.contains("Identified! It was Sessile oak, but")
   expect screen.contains("either name is accepted. You took {took} looks. Par was 2.")
 }
 
 test "par counts looks that ruled nothing out" {
-  expect play_winter(with_lime, 7, "?, bark, ?, buds, ?, Elm").contains("2 looks. Par was 2.")
+  expect play_winter(overlapping_barks, 7, ["?", "bark", "?", "buds", "?", "Elm"])
+    .contains("2 looks. Par was 2.")
 }
 
 const only_flowers = "species,flowers\n(seasons),spring\nAsh,purple\nElm,red\n"
 
 test "par is 0 if no look could help, and there's no route" {
-  screen = play_winter(only_flowers, 0, "Elm")
+  screen = play_winter(only_flowers, 0, ["Elm"])
   expect screen.contains("You took 0 looks. Par was 0.") and not screen.contains("route")
 }
 
 test "a hint isn't held against the next tree" {
-  screen = play_winter(guide_csv.built_in, 3, "?, Norway maple, nAsh")
+  keys = "?\rNorway maple\r{next_tree}Ash\r"
+  screen = play(guide_csv.built_in, "--season winter --seed 3", keys)
   expect screen.contains("You took 0 looks.") and not screen.contains("You had a hint.")
 }
 
 test "a tree is on par if it's identified with no hint, in no more looks than par" {
-  (seed, lines, score) = each(
+  (seed, lines, score): (Int, List<Str>, Str) = each(
     (
       3,
-      "?, buds, HINT, branching, help, bark, ?, Norway maple",
+      ["?", "buds", "HINT", "branching", "help", "bark", "?", "Norway maple"],
       "1 identified (0 on par), 0 guessed",
     ),
-    (3, "buds, bark, ?, Norway maple", "1 identified (0 on par), 0 guessed"),
-    (3, "bark, branching, twigs, buds, Norway maple", "1 identified (0 on par), 0 guessed"),
-    (3, "buds, buds, flowers, xyz, bark, Norway maple", "1 identified (1 on par), 0 guessed"),
-    (3, "buds, twigs, bark, Norway maple", "1 identified (1 on par), 0 guessed"),
-    (3, "buds, Norway maple", "0 identified (0 on par), 1 guessed"),
-    (2, "buds, bark, twigs, English oak", "1 identified (0 on par), 0 guessed"),
-    (2, "buds, bark, English oak", "1 identified (1 on par), 0 guessed"),
+    (3, ["buds", "bark", "?", "Norway maple"], "1 identified (0 on par), 0 guessed"),
+    (
+      3,
+      ["bark", "branching", "twigs", "buds", "Norway maple"],
+      "1 identified (0 on par), 0 guessed",
+    ),
+    (
+      3,
+      ["buds", "buds", "flowers", "xyz", "bark", "Norway maple"],
+      "1 identified (1 on par), 0 guessed",
+    ),
+    (3, ["buds", "twigs", "bark", "Norway maple"], "1 identified (1 on par), 0 guessed"),
+    (3, ["buds", "Norway maple"], "0 identified (0 on par), 1 guessed"),
+    (2, ["buds", "bark", "twigs", "English oak"], "1 identified (0 on par), 0 guessed"),
+    (2, ["buds", "bark", "English oak"], "1 identified (1 on par), 0 guessed"),
   )
   expect play_winter(guide_csv.built_in, seed, lines).contains("{score}, 0 wrong")
 }
 
 test "a tree that needs no look is on par, unless she had a hint on that very tree" {
-  (lines, score) = each(
-    ("Elm", "1 identified (1 on par)"),
-    ("?, Elm", "1 identified (0 on par)"),
-    ("?, Elm, nElm, nAsh", "3 identified (2 on par)"),
+  (keys, score) = each(
+    ("Elm\r", "1 identified (1 on par)"),
+    ("?\rElm\r", "1 identified (0 on par)"),
+    ("?\rElm\r{next_tree}Elm\r{next_tree}Ash\r", "3 identified (2 on par)"),
   )
-  expect play_winter(only_flowers, 0, lines).contains(score)
+  expect play(only_flowers, "--season winter --seed 0", keys).contains(score)
 }
 
 const no_scent = """
@@ -458,30 +475,30 @@ test "a row says that there's no data once it's in season" {
   expect last_notes() == ["bark ?", "buds ?", "[flowers] [no] [data]", "[scent] [no] [data]"]
 }
 
-test "rows that say no data don't change the hint" {
+test "a hint passes over empty columns, which rule no species out" {
   expect play(no_scent, "--season spring --seed 1", "?\r")
     .contains("2 species fit your notes. Try the bark.")
 }
 
 test "a row that says no data isn't a look" {
-  screen = play_winter(no_scent, 1, "bark, Elm")
+  screen = play_winter(no_scent, 1, ["bark", "Elm"])
   expect screen.contains("Identified! It was Elm. You took 1 look. Par was 1.")
   expect screen.contains("1 identified (1 on par)") and not screen.contains("scent")
 }
 
 test "the next tree's notes say where there's no data too" {
-  _ = play(no_scent, "--season winter --seed 1", "bark\rElm\rn")
+  _ = play(no_scent, "--season winter --seed 1", "bark\rElm\r{next_tree}")
   expect last_notes() == winter_notes
 }
 
 test "a feature whose row says no data can still be inspected" {
-  expect play_winter(no_scent, 1, "scent")
+  expect play_winter(no_scent, 1, ["scent"])
     .contains("scent: no data for this tree That rules nothing out.")
   expect last_notes()[3] == "scent no data for this tree"
 }
 
 test "a look at a row that says no data is counted and marked" {
-  screen = play_winter(no_scent, 1, "scent, bark, Elm")
+  screen = play_winter(no_scent, 1, ["scent", "bark", "Elm"])
   expect screen.contains("You took 2 looks. Par was 1.")
   expect screen.contains("scent: no data for this tree wasted")
 }
@@ -507,47 +524,47 @@ test "missing data with a remark is refused" {
     "Not known yet",
     "yellow？",
   )
-  expect refusal(beech_and_holly(cell))
+  expect refusal_at_start(beech_and_holly(cell))
     == "line 3: \"{cell}\" mixes forms with missing data. For missing data, write ? alone"
 }
 
 test "missing data with no remark doesn't rule a species out" {
   trees = beech_and_holly(each("#N/A", "(not known)", "？"))
-  expect play_winter(trees, 2, "leaf colour, Holly").contains("Identified!")
+  expect play_winter(trees, 2, ["leaf colour", "Holly"]).contains("Identified!")
 }
 
 test "a form that only looks like missing data is still a form" {
   (cell, forms) =
     each(("green/a dull yellow", "green or a dull yellow"), ("pale na spodzie", "pale na spodzie"))
-  expect play_winter(beech_and_holly(cell), 2, "leaf colour, Holly")
+  expect play_winter(beech_and_holly(cell), 2, ["leaf colour", "Holly"])
     .contains("You had already ruled out Holly ({forms})")
 }
 
-const lime_and_holly = """
+const names_with_or = """
   species,evergreen or deciduous,flowers and/or catkins / blossom
   Small- or large-leaved lime,deciduous,yellow or white
   Holly / Holm,evergreen,white
   """
 
 test "a heading isn't cut at an or, and any of its words inspects it" {
-  _ = play_winter(lime_and_holly, 2, each("evergreen", "evergreen or deciduous", "deciduous"))
+  _ = play_winter(names_with_or, 2, [each("evergreen", "evergreen or deciduous", "deciduous")])
   expect last_notes() == ["evergreen or deciduous deciduous", "flowers and/or catkins ?"]
 }
 
 test "a slash still gives another name, and an or another form" {
-  screen = play_winter(lime_and_holly, 2, "blossom")
+  screen = play_winter(names_with_or, 2, ["blossom"])
   expect ["yellow", "white"].any(form => screen.contains("flowers and/or catkins: {form}"))
   expect not screen.contains("yellow or white")
 }
 
 test "a species' name isn't cut at an or" {
-  (lines, expected) = each(
-    ("blossom, Holm", "It was Small- or large-leaved lime"),
-    ("evergreen, blossom, Holm", "It was Small- or large-leaved lime."),
-    ("small-leaved lime", "Press Enter again to name it Small- or large-leaved lime."),
-    ("small-leaved lime, ", "It was Small- or large-leaved lime."),
+  (keys, expected) = each(
+    ("blossom\rHolm\r", "It was Small- or large-leaved lime"),
+    ("evergreen\rblossom\rHolm\r", "It was Small- or large-leaved lime."),
+    ("small-leaved lime\r", "Press Enter again to name it Small- or large-leaved lime."),
+    ("small-leaved lime\r\r", "It was Small- or large-leaved lime."),
   )
-  expect play_winter(lime_and_holly, 2, lines).contains(expected)
+  expect play(names_with_or, "--season winter --seed 2", keys).contains(expected)
 }
 
 const one_heading_row = "there's already a heading row. "
@@ -567,36 +584,42 @@ test "a second heading row is refused, though it isn't a copy of the first" {
     {row}
     Beech,hairless,smooth
     """
-  expect refusal(trees) == "line 4: {one_heading_row}"
+  expect refusal_at_start(trees) == "line 4: {one_heading_row}"
 }
 
 test "headings below a title are refused" {
-  expect refusal("My trees,January 2027\nspecies,bark\nAsh,smooth\n") == "line 2: {one_heading_row}"
+  expect refusal_at_start("My trees,January 2027\nspecies,bark\nAsh,smooth\n")
+    == "line 2: {one_heading_row}"
 }
 
 test "a form may have a feature's name" {
   trees = "species,bark,thorns\nHawthorn,scaly,thorns\nBeech,smooth,none\n"
-  expect play_winter(trees, 2, "thorns").contains("thorns: thorns")
+  expect play_winter(trees, 2, ["thorns"]).contains("thorns: thorns")
 }
 
-fn with_line_4(row: Str) -> Text { "species,bark\nAsh,smooth\nOak,ridged\n{row}\nYew,scaly\n" }
+// The row is at line 4, with species above and below it.
+fn among_three_species(row: Str) -> Text {
+  "species,bark\nAsh,smooth\nOak,ridged\n{row}\nYew,scaly\n"
+}
 
 test "a section's title is refused" {
-  expect refusal(with_line_4("CONIFERS,"))
+  expect refusal_at_start(among_three_species("CONIFERS,"))
     == "line 4: \"CONIFERS\" has only empty cells. Remove the row, or put ? in a cell if it's a species"
 }
 
 test "a species with no data is played if it has a ?" {
-  screen = play_winter(with_line_4("Elm,?"), 2, "bark, Elm")
+  screen = play_winter(among_three_species("Elm,?"), 2, ["bark", "Elm"])
   expect screen.contains("Identified! It was Ash")
   expect screen.contains("either name is accepted")
 }
 
 test "an empty row, or one of empty tips, isn't a title" {
-  expect play_winter(with_line_4(each(",", "(tip),")), 2, "?").contains("3 species fit your notes.")
+  expect play_winter(among_three_species(each(",", "(tip),")), 2, ["?"])
+    .contains("3 species fit your notes.")
 }
 
-fn scent_table(gap: Str) -> Text {
+// Each species has data for its bark or for its scent, and `gap` for the other.
+fn bark_or_scent(gap: Str) -> Text {
   """
     species,bark,scent
     Ash,smooth,{gap}
@@ -608,18 +631,21 @@ fn scent_table(gap: Str) -> Text {
 }
 
 test "neither a hint nor par takes a look whose row says no data" {
-  (lines, expected) = each(
-    ("?", "5 species fit your notes. Try the bark."),
-    ("bark", "bark: smooth"),
-    ("bark, ?", "3 species fit your notes. {name_it}"),
-    ("bark, Ash", "Identified! It was Ash. You took 1 look. Par was 1."),
-    ("bark, Ash", "1 identified (1 on par)"),
-    ("bark, scent, Ash", "You took 2 looks. Par was 1."),
-    ("bark, scent, Ash", "3 left bark: smooth best 3 left scent: no data for this tree wasted"),
+  (lines, expected): (List<Str>, Text) = each(
+    (["?"], "5 species fit your notes. Try the bark."),
+    (["bark"], "bark: smooth"),
+    (["bark", "?"], "3 species fit your notes. {name_it}"),
+    (["bark", "Ash"], "Identified! It was Ash. You took 1 look. Par was 1."),
+    (["bark", "Ash"], "1 identified (1 on par)"),
+    (["bark", "scent", "Ash"], "You took 2 looks. Par was 1."),
+    (
+      ["bark", "scent", "Ash"],
+      "3 left bark: smooth best 3 left scent: no data for this tree wasted",
+    ),
   )
-  screen = play_winter(scent_table(each("?", "")), 2, lines)
+  screen = play_winter(bark_or_scent(each("?", "")), 2, lines)
   expect screen.contains(expected)
-  expect screen.contains("coach's route") == lines.contains("scent")
+  expect screen.contains("coach's route") == lines.has("scent")
 }
 
 test "a hint takes a gap while its row says ?, and passes over it afterwards" {
@@ -630,12 +656,12 @@ test "a hint takes a gap while its row says ?, and passes over it afterwards" {
     Lime,?,sour,brown
     Oak,?,musty,brown
     """
-  (lines, expected) = each(
-    ("?", "4 species fit your notes. Try the scent."),
-    ("bark, ?", "4 species fit your notes. Try the buds."),
-    ("bark, scent, buds, Ash", "You took 3 looks. Par was 2."),
+  (lines, expected): (List<Str>, Text) = each(
+    (["?"], "4 species fit your notes. Try the scent."),
+    (["bark", "?"], "4 species fit your notes. Try the buds."),
+    (["bark", "scent", "buds", "Ash"], "You took 3 looks. Par was 2."),
     (
-      "bark, scent, buds, Ash",
+      ["bark", "scent", "buds", "Ash"],
       "4 left bark: smooth wasted 4 left scent: no data for this tree wasted 1 left buds: black best "
         + "The coach's route: 4 left scent: no data for this tree 1 left buds: black Best first",
     ),
@@ -643,7 +669,7 @@ test "a hint takes a gap while its row says ?, and passes over it afterwards" {
   expect play_winter(trees, 2, lines).contains(expected)
 }
 
-fn with_seasons(cell: Str) -> Text { "species,bark\n(seasons),{cell}\nAsh,smooth\n" }
+fn bark_seen_in(cell: Str) -> Text { "species,bark\n(seasons),{cell}\nAsh,smooth\n" }
 
 test "seasons can be written as the field guide has them" {
   (cell, seasons) = each(
@@ -654,7 +680,7 @@ test "seasons can be written as the field guide has them" {
     (`"spring, summer or autumn"`, "spring summer autumn"),
   )
   season = each(Season.all).name
-  screen = play(with_seasons(cell), "--season {season} --seed 2", "bark\r")
+  screen = play(bark_seen_in(cell), "--season {season} --seed 2", "bark\r")
   expect screen.contains("bark: smooth") == seasons.contains(season)
 }
 
@@ -665,6 +691,6 @@ test "other wordings of the seasons are refused" {
     ("autumn and", "and"),
     ("spring to autumn", "to"),
   )
-  expect refusal(with_seasons(cell))
+  expect refusal_at_start(bark_seen_in(cell))
     == "line 2: \"{quoted}\" isn't spring, summer, autumn, winter or all"
 }

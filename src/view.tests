@@ -2,7 +2,7 @@
 import ./guide { Guide, Season, Species }
 import ./guide_csv
 import ./round { Observation, Outcome }
-import ./helpers/keys { backspace, ctrl_u, down, end, escape, left, page_down, right }
+import ./helpers/keys { backspace, ctrl_u, down, end, escape, left, next_tree, page_down, right }
 import ./helpers/quiz { enter, peek_at_species, render, words_of }
 import ./helpers/samples { app_with, beech, dealing, elm, english_oak }
 import ./wording
@@ -54,7 +54,7 @@ test "Escape clears the line" {
 }
 
 test "naming the tree scores it, and n brings another" {
-  screen = screen_after(app_with(beech, :winter), "buds\rbeech\rn")
+  screen = screen_after(app_with(beech, :winter), "buds\rbeech\r{next_tree}")
   expect screen.contains("1 identified (1 on par), 0 guessed, 0 wrong")
     and screen.contains("buds       ?")
 }
@@ -66,9 +66,9 @@ test "each outcome is counted under its own name" {
   for outcome in [Outcome.guessed, :mistaken, :identified, :mistaken, :guessed, :mistaken] {
     (own, other) = if peek_at_species(app.round) == 0 { ("ash", "elm") } else { ("elm", "ash") }
     session.send_keys(match outcome {
-      :identified => "bark\r{own}\rn"
-      :guessed => "{own}\rn"
-      :mistaken => "{other}\rn"
+      :identified => "bark\r{own}\r{next_tree}"
+      :guessed => "{own}\r{next_tree}"
+      :mistaken => "{other}\r{next_tree}"
     })
 
     _ = render(edit session, edit app)
@@ -419,7 +419,7 @@ test "a row says no data once her notes settle it, and a hint then passes over i
     ("", "scent ?"),
     ("bark\r", "scent no data"),
     ("bark\r?\r", "3 species fit your notes. No look in winter can rule out more"),
-    ("bark\rash\rn", "scent ?"),
+    ("bark\rash\r{next_tree}", "scent ?"),
   )
   expect words_after(app, keys).contains(expected)
 }

@@ -11,3 +11,6 @@ pub const page_down = "\x1b[6~"
 pub const ctrl_c = "\x03"
 pub const ctrl_q = "\x11"
 pub const ctrl_u = "\x15"
+
+// After a verdict, this brings the next tree.
+pub const next_tree = "n"
