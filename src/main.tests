@@ -1,19 +1,8 @@
-// These tests run the real main on a fake terminal. Time is simulated, so waiting takes no time.
-import sockets { FakeSignals }
-import system { FakeDisk, FakeEnv, FakeLog, FakeStdin, FakeStdout }
-import unix { FakeTerminal }
-import extra/tui
-import ./helpers/keys { ctrl_c, ctrl_q, down, end, next_tree }
-import ./helpers/quiz { peek_at_species, words_of }
-import ./wording
+// These tests run the real main on a fake terminal.
+import ./helpers/keys { ctrl_c, next_tree }
+import ./helpers/quiz { peek_at_species }
 
-with Env = FakeEnv.new(),
-  Fs, Disk = FakeDisk.new(),
-  Log = FakeLog.new(),
-  Signals = FakeSignals.new(),
-  Stdin = FakeStdin { input: [], stays_open: true },
-  Stdout, Console = FakeStdout.new(),
-  Terminal = FakeTerminal.new()
+with main
 
 test "Ctrl-Q quits, and the terminal is put back" {
   // If the key were lost, the program would rightly keep running.
@@ -42,11 +31,6 @@ test "it says so if there's no terminal" {
   expect main() == 1 and Log.lines.any(line => line.contains("can't use the terminal"))
 }
 
-fn use_table(contents: [u8]) {
-  Fs.files["mine.csv"] = copy contents
-  Env.arguments = ["mine.csv", "--season", "winter"]
-}
-
 test "the learner's own table and season are used" {
   run_as_written()
   use_table("tree,needles\nYew,flat")
@@ -56,15 +40,6 @@ test "the learner's own table and season are used" {
   expect main() == 0
   expect ["winter", "needles: flat", "Identified!"].all(text => Stdout.out.contains(text))
 }
-
-// Returns what the terminal showed just before the program left its full screen.
-fn last_frame() -> tui.Frame {
-  var pane = tui.Pane.new(80, 24, 0)
-  _ = pane.push(Stdout.out.cut_bytes("\x1b[?1049l").0)
-  pane.frame(0)
-}
-
-fn last_screen() -> Text { last_frame().text() }
 
 test "a seed chooses the season and the tree" {
   run_as_written()
@@ -110,141 +85,7 @@ test "a wrong command line is refused" {
   expect main() == 2
 }
 
-// Types the keys into a quiz on this table, and returns the words that were left on the screen.
-fn play(table_text: Str, options: Str, keys: Str) -> Text {
-  run_as_written()
-  Fs.files["mine.csv"] = copy table_text.bytes
-  Env.arguments = "mine.csv {options}".words().map(word => "{word}")
-  Stdin.after(1s, keys)
-  Stdin.after(2s, ctrl_q)
-  expect main() == 0
-  words_of(last_screen())
-}
-
-// Returns what's said of a table that has to be refused before the quiz starts.
-fn refusal_at_start(table_text: Str) -> Text {
-  use_table(table_text)
-  Stdin.after(1s, ctrl_q)
-  expect main() == 1 and Stdout.out.is_empty()
-  [line] = Log.lines else panic("a refusal is one line")
-  line.strip_prefix("ask-tree: in the table, ") else panic("it wasn't about the table")
-}
-
-fn ash_and_elm(elm_bark: Str) -> Text { "species,bark\nAsh,smooth\nElm,{elm_bark}\n" }
-
-test "missing data in plain words doesn't rule a species out" {
-  trees = ash_and_elm(each("not known", "Not recorded.", "(not known)"))
-  screen = play(trees, "--seed 7", "bark\rElm\r")
-  expect screen.contains("Identified!") and screen.contains("either name is accepted")
-}
-
-test "missing data in plain words is refused beside a form" {
-  expect refusal_at_start(ash_and_elm("smooth / not known")).starts_with("line 3: ")
-}
-
-test "a name or a heading isn't cut inside its brackets" {
-  trees = "species,leaf (upper/lower side)\nOak (English or pedunculate) / Common oak,hairless\n"
-  (keys, expected) = each(
-    ("leaf\r", "leaf (upper/lower side) hairless"),
-    ("leaf\rCommon oak\r", "It was Oak (English or pedunculate)."),
-  )
-  expect play(trees, "", keys).contains(expected)
-}
-
-test "a list that's written with commas, semicolons or lines is refused" {
-  bark = each(`"smooth, scaly"`, "smooth; scaly", `"long, pointed / round"`, "\"smooth\nscaly\"")
-  message = refusal_at_start(ash_and_elm(bark))
-  expect message.starts_with("line 3: ")
-  expect message.ends_with("Put / between forms, or reword a single one")
-}
-
-test "a list that's written with a slash doesn't rule out a species that fits" {
-  screen = play(ash_and_elm("smooth / scaly"), "--seed 7", "bark\rElm\r")
-  expect screen.contains("Identified!") and screen.contains("either name is accepted")
-}
-
-test "a name and a tip may have commas and semicolons" {
-  trees = """
-    species,bark
-    (tip),"Look, then touch; be gentle."
-    "Oak, English",ridged
-    """
-  (keys, expected) =
-    each(("bark\r", "Look, then touch; be gentle."), ("oak english\r", "It was Oak, English."))
-  expect play(trees, "", keys).contains(expected)
-}
-
-fn built_in_and_wych_elm(leaf_edge: Str) -> Text {
-  guide_csv.built_in
-    + "Wych elm,ridged,alternate,hairy,?,oval,{leaf_edge},short,downy,purple tufts,?\n"
-}
-
-test "a second spelling of a form is refused in a copy of the built-in table" {
-  message = refusal_at_start(built_in_and_wych_elm("double toothed"))
-  expect message.starts_with("line 21: ")
-  expect ["double toothed", "leaf edge", "double-toothed"].all(text => message.contains(text))
-}
-
-test "with the form spelled as it's listed, the species isn't ruled out" {
-  trees = built_in_and_wych_elm("double-toothed")
-  screen = play(trees, "--season summer --seed 4", "leaf edge\rWych elm\r")
-  expect screen.contains("It was Silver birch, not Wych elm.")
-  expect screen.cut_text("5 lookalikes weren't ruled out.").1 is some(lookalikes)
-    and lookalikes.contains("Wych elm")
-}
-
-const bark_forms = "(forms),Smooth or scaly / pale grey / dark grey\n"
-
-test "a form that isn't listed is refused at its own line, though the list comes later" {
-  (bark, form) = each(("#REF!", "#ref!"), ("TBD", "tbd"), ("pale or dark grey", "pale"))
-  expect refusal_at_start(ash_and_elm(bark) + bark_forms)
-    == "line 3: \"{form}\" isn't one of the forms of bark: smooth / scaly / pale grey / dark grey. "
-      + "A new form goes in the (forms) row"
-}
-
-test "listed forms and missing data are accepted, and a form that no species has isn't shown" {
-  trees = "species,bark,buds\nAsh,smooth,?\nElm,{each("SCALY", "?", "")},?\n{bark_forms.trim()},"
-  keys = each("bark\r", "\t", "\t{down}{down}", "\t{end}", "bark\rElm\r", "Ash\r")
-  _ = play(trees, "--seed 7", keys)
-  expect last_screen().contains("smooth") or last_screen().contains("Elm")
-  expect not last_screen().contains("grey")
-}
-
-fn above_two_smooth_species(rows: Str) -> Text {
-  "species,bark,buds\n{rows}\nAsh,smooth,black\nElm,smooth,anything at all\n"
-}
-
-test "a feature with no listed forms isn't checked" {
-  expect play(above_two_smooth_species("(forms),smooth,"), "", "\t{end}")
-    .contains("buds anything at all")
-}
-
-test "a forms row is refused without its brackets, or a second time" {
-  (rows, message) = each(
-    (
-      "forms,smooth,",
-      `line 2: "forms" should be written (seasons), (tip) or (forms), in round brackets`,
-    ),
-    ("(forms),smooth,\n(forms),smooth,", "line 3: there's already a (forms) row"),
-  )
-  expect refusal_at_start(above_two_smooth_species(rows)) == message
-}
-
 const hint_and_helpston = "species,bark\nHint,smooth\nHelpston elm,ridged\n"
-
-test "a row called form is refused, as forms is" {
-  expect refusal_at_start(hint_and_helpston + "form,smooth\n")
-    == `line 4: "form" should be written (seasons), (tip) or (forms), in round brackets`
-}
-
-test "a feature may still be called form" {
-  expect play("species,form\nAsh,upright\n", "", "form\r").contains("form: upright")
-}
-
-// Enters each of the lines on a tree in winter.
-fn play_winter(table_text: Str, seed: Int, lines: [Str]) -> Text {
-  play(table_text, "--season winter --seed {seed}", lines.map(line => "{line}\r").join(""))
-}
 
 const name_it = "No look in winter can rule out more, so name the tree."
 
@@ -442,22 +283,6 @@ const no_scent = """
   Elm,ridged,brown,unknown,
   """
 
-// Returns the rows of the notes that were left on the screen, with each faint word in brackets.
-fn last_notes() -> List<Text> {
-  var rows = List<Text>()
-  for runs in last_frame().runs()[2..] {  // below the title and the panel's top
-    words = runs.flat_map(run => run.text.words().map(word => {
-      if run.style.dim and word != "│" { "[{word}]" } else { "{word}" }
-    }))
-
-    line = words.join(" ")
-    inside = line.split_text("│").get(1) else break
-    if not inside.is_blank() { rows.push(wording.tidy(inside)) }
-  }
-
-  rows
-}
-
 const winter_notes: List<Text> = [
   "bark ?",
   "buds ?",
@@ -509,115 +334,6 @@ test "a form that every species has is data, even if it's none" {
   expect last_notes() == ["bark ?", "thorns {thorns}"]
 }
 
-fn beech_and_holly(holly_leaf: Str) -> Text {
-  "species,leaf colour\nBeech,copper\nHolly,{holly_leaf}\n"
-}
-
-test "missing data with a remark is refused" {
-  cell = each(
-    "n/a - evergreen",
-    "n/a: evergreen",
-    "evergreen - n/a",
-    "n/a evergreen",
-    "yellow [unknown]",
-    "yellow - not recorded",
-    "Not known yet",
-    "yellow？",
-  )
-  expect refusal_at_start(beech_and_holly(cell))
-    == "line 3: \"{cell}\" mixes forms with missing data. For missing data, write ? alone"
-}
-
-test "missing data with no remark doesn't rule a species out" {
-  trees = beech_and_holly(each("#N/A", "(not known)", "？"))
-  expect play_winter(trees, 2, ["leaf colour", "Holly"]).contains("Identified!")
-}
-
-test "a form that only looks like missing data is still a form" {
-  (cell, forms) =
-    each(("green/a dull yellow", "green or a dull yellow"), ("pale na spodzie", "pale na spodzie"))
-  expect play_winter(beech_and_holly(cell), 2, ["leaf colour", "Holly"])
-    .contains("You had already ruled out Holly ({forms})")
-}
-
-const names_with_or = """
-  species,evergreen or deciduous,flowers and/or catkins / blossom
-  Small- or large-leaved lime,deciduous,yellow or white
-  Holly / Holm,evergreen,white
-  """
-
-test "a heading isn't cut at an or, and any of its words inspects it" {
-  _ = play_winter(names_with_or, 2, [each("evergreen", "evergreen or deciduous", "deciduous")])
-  expect last_notes() == ["evergreen or deciduous deciduous", "flowers and/or catkins ?"]
-}
-
-test "a slash still gives another name, and an or another form" {
-  screen = play_winter(names_with_or, 2, ["blossom"])
-  expect ["yellow", "white"].any(form => screen.contains("flowers and/or catkins: {form}"))
-  expect not screen.contains("yellow or white")
-}
-
-test "a species' name isn't cut at an or" {
-  (keys, expected) = each(
-    ("blossom\rHolm\r", "It was Small- or large-leaved lime"),
-    ("evergreen\rblossom\rHolm\r", "It was Small- or large-leaved lime."),
-    ("small-leaved lime\r", "Press Enter again to name it Small- or large-leaved lime."),
-    ("small-leaved lime\r\r", "It was Small- or large-leaved lime."),
-  )
-  expect play(names_with_or, "--season winter --seed 2", keys).contains(expected)
-}
-
-const one_heading_row = "there's already a heading row. "
-  + "Keep one heading row, at the top, or reword this row if it's a species"
-
-test "a second heading row is refused, though it isn't a copy of the first" {
-  row = each(
-    "species,twigs,bark",
-    "tree,bark,twigs",
-    "Tree,Twigs:,bark / trunk",
-    "Species,bark,buds",
-  )
-  trees = """
-    species,bark,twigs
-    Ash,smooth,hairless
-    Oak,ridged,hairless
-    {row}
-    Beech,hairless,smooth
-    """
-  expect refusal_at_start(trees) == "line 4: {one_heading_row}"
-}
-
-test "headings below a title are refused" {
-  expect refusal_at_start("My trees,January 2027\nspecies,bark\nAsh,smooth\n")
-    == "line 2: {one_heading_row}"
-}
-
-test "a form may have a feature's name" {
-  trees = "species,bark,thorns\nHawthorn,scaly,thorns\nBeech,smooth,none\n"
-  expect play_winter(trees, 2, ["thorns"]).contains("thorns: thorns")
-}
-
-// The row is at line 4, with species above and below it.
-fn among_three_species(row: Str) -> Text {
-  "species,bark\nAsh,smooth\nOak,ridged\n{row}\nYew,scaly\n"
-}
-
-test "a section's title is refused" {
-  expect refusal_at_start(among_three_species("CONIFERS,"))
-    == "line 4: \"CONIFERS\" has only empty cells. Remove the row, or put ? in a cell if it's a species"
-}
-
-test "a species with no data is played if it has a ?" {
-  screen = play_winter(among_three_species("Elm,?"), 2, ["bark", "Elm"])
-  expect screen.contains("Identified! It was Ash")
-  expect screen.contains("either name is accepted")
-}
-
-test "an empty row, or one of empty tips, isn't a title" {
-  expect play_winter(among_three_species(each(",", "(tip),")), 2, ["?"])
-    .contains("3 species fit your notes.")
-}
-
 // Each species has data for its bark or for its scent, and `gap` for the other.
 fn bark_or_scent(gap: Str) -> Text {
   """
@@ -667,30 +383,4 @@ test "a hint takes a gap while its row says ?, and passes over it afterwards" {
     ),
   )
   expect play_winter(trees, 2, lines).contains(expected)
-}
-
-fn bark_seen_in(cell: Str) -> Text { "species,bark\n(seasons),{cell}\nAsh,smooth\n" }
-
-test "seasons can be written as the field guide has them" {
-  (cell, seasons) = each(
-    ("all year", "spring summer autumn winter"),
-    ("All Year", "spring summer autumn winter"),
-    ("autumn and winter", "autumn winter"),
-    ("autumn or winter", "autumn winter"),
-    (`"spring, summer or autumn"`, "spring summer autumn"),
-  )
-  season = each(Season.all).name
-  screen = play(bark_seen_in(cell), "--season {season} --seed 2", "bark\r")
-  expect screen.contains("bark: smooth") == seasons.contains(season)
-}
-
-test "other wordings of the seasons are refused" {
-  (cell, quoted) = each(
-    ("all but winter", "all but winter"),
-    ("and", "and"),
-    ("autumn and", "and"),
-    ("spring to autumn", "to"),
-  )
-  expect refusal_at_start(bark_seen_in(cell))
-    == "line 2: \"{quoted}\" isn't spring, summer, autumn, winter or all"
 }

@@ -1,9 +1,10 @@
-// A small guide for tests, and the positions of what's in it.
+// Small tables that several files of tests use.
 import ../app { App }
 import ../guide { Guide, Season }
 import ../guide_csv
 import ./quiz { peek_at_species }
 
+// These are positions in the small guide.
 pub const bark = 0
 pub const leaf_edge = 1
 pub const buds = 2
@@ -40,3 +41,6 @@ pub fn dealing(trees: Frozen<Guide>, hidden: Size, season: Season) -> App {
 
   panic("no seed deals that species")
 }
+
+// Returns a table for trying out one cell. Seed 7 deals the ash, unless a season is given.
+pub fn ash_and_elm(elm_bark: Str) -> Text { "species,bark\nAsh,smooth\nElm,{elm_bark}\n" }
