@@ -44,3 +44,12 @@ pub fn dealing(trees: Frozen<Guide>, hidden: Size, season: Season) -> App {
 
 // Returns a table for trying out one cell. Seed 7 deals the ash, unless a season is given.
 pub fn ash_and_elm(elm_bark: Str) -> Text { "species,bark\nAsh,smooth\nElm,{elm_bark}\n" }
+
+// With winter given, seed 7 deals a smooth lime, on which no look rules anything out.
+pub const overlapping_barks = """
+  species,bark,buds,flowers
+  (seasons),all,all,spring
+  Ash,smooth / ridged,black,purple
+  Elm,smooth / scaly,brown,red
+  Lime,smooth / fluted,?,yellow
+  """
