@@ -182,6 +182,12 @@ test "NA is missing data where it's set off from a remark" {
   expect read_cell(cell) fails :doubtful_form(_)
 }
 
+test "missing data is noticed when it's cut in two, even with an NA between the halves" {
+  cell =
+    each("un known yet", "smooth / no / data", "yellow: n.o / d.a.t.a", "not NA known", "n na a")
+  expect read_cell(cell) fails :doubtful_form(_)
+}
+
 test "words that only have the letters of missing data in them are forms" {
   words: List<Str> = [
     "green", "a dull", "knot", "known", "piano", "data", "unknowns", "na spodzie", "na-rich",

@@ -24,11 +24,16 @@ pub fn use_table(contents: [u8]) {
 
 // Types the keys into a quiz on this table, and returns the words that were left on the screen.
 pub fn play(table_text: Str, options: Str, keys: Str) -> Text {
+  play_with_pauses(table_text, options, [keys])
+}
+
+// The same, with a pause after each burst of keys. Escape needs one, or it would mean Alt.
+pub fn play_with_pauses(table_text: Str, options: Str, bursts: [Str]) -> Text {
   run_as_written()
   Fs.files["mine.csv"] = copy table_text.bytes
   Env.arguments = "mine.csv {options}".words().map(word => "{word}")
-  Stdin.after(1s, keys)
-  Stdin.after(2s, ctrl_q)
+  for at, burst in bursts { Stdin.after(1s * (at + 1), burst) }
+  Stdin.after(1s * (bursts.size + 1), ctrl_q)
   expect main() == 0
   words_of(last_screen())
 }

@@ -18,6 +18,15 @@ test "a list that's written with commas, semicolons or lines is refused" {
   expect message.ends_with("Put / between forms, or reword a single one")
 }
 
+test "a cell with two mistakes gets one message" {
+  (cell, reason) = each(
+    ("smooth?, scaly", "mixes forms with missing data"),
+    ("either smooth, or scaly", "has a comma, a semicolon or a line break inside a form"),
+  )
+  message = refusal_at_start("species,bark\nAsh,\"{cell}\"\n")
+  expect message.starts_with("line 2: ") and message.contains(reason)
+}
+
 fn built_in_and_wych_elm(leaf_edge: Str) -> Text {
   guide_csv.built_in
     + "Wych elm,ridged,alternate,hairy,?,oval,{leaf_edge},short,downy,purple tufts,?\n"

@@ -44,3 +44,27 @@ test "a form that only looks like missing data is still a form" {
   expect play_winter(beech_and_holly(cell), 2, ["leaf colour", "Holly"])
     .contains("You had already ruled out Holly ({forms})")
 }
+
+test "NA with nothing to set it off is a form" {
+  expect play_winter(beech_and_holly("NA evergreen"), 2, ["leaf colour", "Holly"])
+    .contains("You had already ruled out Holly (na evergreen)")
+}
+
+test "a (forms) row catches an NA with nothing to set it off" {
+  trees = "species,leaf colour\n(forms),copper / green\nBeech,copper\nHolly,NA evergreen\n"
+  expect refusal_at_start(trees)
+    .starts_with(`line 4: "na evergreen" isn't one of the forms of leaf colour`)
+}
+
+test "a - is missing data, even in a column of +" {
+  screen = play_winter("species,thorns\nHawthorn,+\nBeech,-\n", 2, ["thorns", "Beech"])
+  for text in [
+    "Identified! It was Hawthorn",
+    "either name is accepted. You took 1 look. Par was 0.",
+    "thorns: + wasted",
+    "1 identified (0 on par)",
+    "Best first look in winter: thorns, which leaves 2.0 species on average.",
+  ] {
+    expect screen.contains(text)
+  }
+}

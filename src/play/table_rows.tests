@@ -63,3 +63,14 @@ test "a row called form is refused, as forms is" {
 test "a feature may still be called form" {
   expect play("species,form\nAsh,upright\n", "", "form\r").contains("form: upright")
 }
+
+test "a row with two mistakes gets one message" {
+  (row, reason) = each(
+    ("species,", "there's already a heading row"),
+    ("tips,", "should be written (seasons), (tip) or (forms)"),
+    ("Ash,", "has only empty cells"),
+    ("Ash,smooth?", "is already the name of a feature or a species"),
+  )
+  message = refusal_at_start("species,bark\nAsh,smooth\n{row}\n")
+  expect message.starts_with("line 3: ") and message.contains(reason)
+}
