@@ -2,66 +2,16 @@
 import csv
 import unicode
 import ./guide { Cell, Feature, Forms, Guide, Names, Season, Species }
-import ./wording
+import ./guide_csv/mistakes { BadTable, Mistake }
+import ./guide_csv/names { split_names, trimmed_lines }
+import ./guide_csv/seasons { read_seasons }
+import ./wording { folded }
 
 pub const built_in: Str = embed "trees.csv"
 
 // Taken as a form, any of these would let missing data rule a species out. They're written as
 // `bare` leaves them, so the first is also "?" or a dash, and the second is "n/a".
 const words_for_missing = ["", "na", "nodata", "notknown", "notrecorded", "unknown"]
-
-pub type Mistake =
-  | not_utf8
-  | not_csv(Text)
-  | no_features
-  | no_species
-  | wrong_width(found: Size, expected: Size)
-  | no_name(column: Size)
-  | name_taken(Text)
-  | unknown_row(Text)
-  | no_brackets(Text)
-  | repeated_row(Text)
-  | second_headings
-  | only_a_name(Text)
-  | unknown_season(Text)
-  | doubtful_form(Text)
-  | unclear_list(Text)
-  | joined_forms(Text)
-  | unlisted_form(form: Text, feature: Text, allowed: List<Text>)
-
-pub data BadTable { line: Size, mistake: Mistake }
-
-pub fn BadTable.message(self) -> Text {
-  reason = match @mistake {
-    :not_utf8 => "this isn't UTF-8 text. In a spreadsheet, save the table as CSV UTF-8"
-    :not_csv(why) => "this isn't CSV: {why}"
-    :no_features => "the first row needs a heading for the species, and then one for each feature"
-    :no_species => "the table has no species"
-    :wrong_width(found, expected) =>
-      "this row has {found.with_noun("cell", "cells")}, but the first row has {expected}"
-    :no_name(column) => "column {column} needs a name"
-    :name_taken(name) => "\"{name}\" is already the name of a feature or a species"
-    :unknown_row(label) => "\"{label}\" isn't (seasons), (tip) or (forms)"
-    :no_brackets(label) =>
-      "\"{label}\" should be written (seasons), (tip) or (forms), in round brackets"
-    :repeated_row(label) => "there's already a {label} row"
-    :second_headings => "there's already a heading row. "
-      + "Keep one heading row, at the top, or reword this row if it's a species"
-    :only_a_name(name) =>
-      "\"{name}\" has only empty cells. Remove the row, or put ? in a cell if it's a species"
-    :unknown_season(word) => "\"{word}\" isn't spring, summer, autumn, winter or all"
-    :doubtful_form(cell) =>
-      "\"{cell}\" mixes forms with missing data. For missing data, write ? alone"
-    :unclear_list(cell) => "it isn't clear which forms \"{cell}\" lists. Put just a / between them"
-    :joined_forms(cell) => "\"{cell}\" has a comma, a semicolon or a line break inside a form. "
-      + "Put / between forms, or reword a single one"
-    :unlisted_form(form, feature, allowed) =>
-      "\"{form}\" isn't one of the forms of {feature}: {allowed.join(" / ")}. "
-        + "A new form goes in the (forms) row"
-  }
-
-  "line {@line}: {reason}"
-}
 
 // What has been read so far. `taken` has the key words of every name of a feature or a species.
 // `feature_keys` has just the features', and `corner_keys` those that head the column of species.
@@ -288,86 +238,6 @@ fn alternatives(cell: Str) -> List<Text> {
   trimmed_lines(cell.replace(" and/or ", "\n").replace(" or ", "\n").replace("/", "\n"))
 }
 
-// Splits a tidied cell, such as "bark / trunk", into its names. Nothing is split inside a pair of
-// round brackets, as in "leaf (upper/lower side)".
-fn split_names(cell: Str) -> List<Text> {
-  var text = "", done = 0
-  for (start, end) in outer_brackets(cell) {
-    text.add(name_per_line(cell[done..start]) + cell[start..end])
-    done = end
-  }
-
-  trimmed_lines(text + name_per_line(cell[done..]))
-}
-
-// Returns where each pair of round brackets starts and ends, apart from those inside another pair.
-fn outer_brackets(text: Str) -> List<(Size, Size)> {
-  var open = List<Size>(), pairs = List<(Size, Size)>()
-  for at, byte in text.bytes {
-    if byte == '(' { open.push(at) }
-    if byte == ')' and open.pop() is some(start) {
-      while pairs.last() is some((inner, _)) and inner > start { _ = pairs.pop() }
-      pairs.push((start, at + 1))
-    }
-  }
-
-  pairs
-}
-
-// Puts a line break for each / but that of an "and/or". A tidied cell has none of its own.
-fn name_per_line(text: Str) -> Text {
-  pieces = text.split('/').list()
-  var lines = ""
-  for at, piece in pieces {
-    if at > 0 {
-      lines.add(if is_and_or(pieces[at - 1], piece) { "/" } else { "\n" })
-    }
-
-    lines.add(piece)
-  }
-
-  lines
-}
-
-// Whether the words that touch a / are "and" before it and "or" after it.
-fn is_and_or(before: Str, after: Str) -> Bool {
-  (_, left) = unicode.split_suffix_where(before, char => not wording.ends_word(char))
-  (right, _) = unicode.split_prefix_where(after, char => not wording.ends_word(char))
-  left.equals_no_case_ascii("and") and right.equals_no_case_ascii("or")
-}
-
-fn trimmed_lines(text: Str) -> List<Text> {
-  text.split('\n').map(line => "{line.trim()}").filter(line => not line.is_empty())
-}
-
-// Other marks aren't skipped, since "spring-autumn" may include the summer, and "winter?" is a
-// doubt.
-const between_seasons = ascii_set(" ,;/&+")
-
-fn read_seasons(cell: Str) -> List<Season> {
-  // The harm: a feature that can never be seen.
-  claim if succeeds { not result.is_empty() }
-
-  text = folded(cell)
-  if cell.is_empty() or text.trim_chars(between_seasons) is "all" | "all year" {
-    return copy Season.all
-  }
-
-  words = text.split_in(between_seasons).filter(word => not word.is_empty())
-  if words.is_empty() or wording.key_words(cell).has("all") { fail Mistake.unknown_season(cell) }
-
-  var named = List<Season>()
-  for at, word in words {
-    invariant at == 0 or not named.is_empty()
-
-    is_between = 0 < at < words.size - 1 and Season.from_name(words[at - 1]) is not none
-    if is_between and word is "and" | "or" { continue }
-    named.push(Season.from_name(word) else fail Mistake.unknown_season(word))
-  }
-
-  Season.all.filter(season => named.has(season))
-}
-
 fn read_cell(cell: Str) -> Cell {
   spec written = alternatives(folded(cell))
   claim if words_for_missing.has(bare(folded(cell))) { succeeds and result is :missing }
@@ -439,9 +309,6 @@ spec fn is_data(cell: Cell) -> Bool {
     }
   }
 }
-
-// Returns the cell as forms are compared: tidied, with one case and one way to write an accent.
-fn folded(cell: Str) -> Text { unicode.nfc(unicode.lower(wording.tidy(cell))) }
 
 fn means_missing(text: Str) -> Bool {
   letters = bare(text)

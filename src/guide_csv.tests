@@ -1,6 +1,5 @@
 import random { Rng }
-import ./helpers/writing { one_of, refusal, ways_to_say_missing }
-import ./phrases
+import ./helpers/writing { one_of, plain_joints, refusal, ways_to_say_missing }
 
 fn cell_of(text: Str) -> Cell {
   read("tree,bark,buds\nAsh,{text},black\n").species[0].cells[0]
@@ -20,66 +19,6 @@ test "a table gives features, seasons, tips and species" {
     ],
     species: [Species { names: ["Rowan", "Mountain ash"], cells: [:one_of(["smooth"]), :missing] }],
   }
-}
-
-test "a feature can be seen all year unless the table says otherwise" {
-  expect read("tree,bark\n{each("", "(seasons),\n")}Ash,smooth").features[0].seasons.size == 4
-}
-
-test "a list of seasons is read in any order, however it's punctuated" {
-  cell = each("autumn winter", "Winter/Autumn", "autumn & winter", "winter + autumn; winter")
-  expect read("tree,buds\n(seasons),{cell}\nAsh,black").features[0].seasons == [:autumn, :winter]
-}
-
-test "a range of seasons or a doubtful one is refused, and not read as a list" {
-  (cell, word) = each(
-    ("spring-autumn", "spring-autumn"),
-    ("spring – autumn", "–"),
-    ("spring to autumn", "to"),
-    ("autumn winter?", "winter?"),
-    ("-winter", "-winter"),
-  )
-  expect refusal("tree,buds\n(seasons),{cell}\nAsh,black")
-    == "line 2: \"{word}\" isn't spring, summer, autumn, winter or all"
-}
-
-fn with_seasons(cell: Str) -> Text { "tree,buds\n(seasons),\"{cell}\"\nAsh,black" }
-
-test "any seasons are read back from the field guide's words for them" {
-  bits = each(1..16)
-  seasons = Season.all.filter(season => ((bits >> Int(season)) & 1) == 1)
-  feature = Feature { names: ["buds"], seasons }
-  expect read(with_seasons(phrases.when_visible(feature).trim_prefix("in "))).features == [feature]
-}
-
-test "a wording of the seasons is read just when it's all year or a plain list" {
-  choices: List<Str> = ["", "All", "year", "and", "OR", "but", "spring", "Winter"]
-  words = [each(choices), each(choices), each(choices), each("", "or", "Winter")].filter(
-    word => not word.is_empty()
-  )
-  cell = words.join(" ")
-  shape = words
-    .map(word => match word {
-      "spring" | "Winter" => "s"
-      "and" | "OR" | "or" => "&"
-      else => "x"
-    })
-    .join("")
-
-  if cell is "" | "All" | "All year" {
-    expect read(with_seasons(cell)).features[0].seasons == Season.all
-  } else if shape is "s" | "ss" | "sss" | "ssss" | "s&s" | "s&ss" | "ss&s" {
-    expect read(with_seasons(cell)).features[0].seasons
-      == Season.all.filter(season => cell.lower_ascii().contains(season.name))
-  } else {
-    quoted = if words.has("All") { "{cell}\" " } else { "" }
-    expect refusal(with_seasons(cell)).starts_with("line 2: \"{quoted}")
-  }
-}
-
-test "all in any other punctuation is refused, with the whole cell" {
-  cell = each("all-year", "all/year", "all year?", "(All)", "winter, nearly all")
-  expect refusal(with_seasons(cell)).starts_with("line 2: \"{cell}\" isn't")
 }
 
 test "case, spacing and repeats don't make a new form" {
@@ -226,8 +165,6 @@ test "a form with a comma or a semicolon is refused, however it might be meant" 
       + "Put / between forms, or reword a single one"
 }
 
-const plain_joints: [Str] = ["/", " / ", " or ", " and/or "]
-
 // These are as several keyboards and programs write them.
 const commas_and_semicolons: [Str] = [",", ";", "，", "、", "；", "،", "؛", "\u{37e}"]
 const line_breaks: [Str] = ["\n", "\r\n", "\r", "\u{b}", "\u{c}", "\u{85}", "\u{2028}", "\u{2029}"]
@@ -292,50 +229,6 @@ test "names, headings, tips and seasons may have commas, semicolons and line bre
   expect trees.features[0]
     == Feature { names: ["bark{shown}low"], seasons: [:autumn, :winter], tip: "Look{shown}touch" }
   expect trees.species[0].names == ["Oak{shown}English"]
-}
-
-// Returns a remark in round brackets, which has choices in it and may hold other remarks.
-fn some_remark(depth: Size, edit rng: Rng) -> Text {
-  words = List.filled_by(1 + rng.below(3), _ => {
-    if depth > 0 and rng.below(3) == 0 { some_remark(depth - 1, edit rng) } else { "côté" }
-  })
-
-  "({words.join(plain_joints[rng.below(plain_joints.size)])})"
-}
-
-test "a species or a feature has just the names that were written, each one whole" (seed: Int) {
-  var rng = random.new(seed)
-
-  // A bracket that has no partner doesn't hold anything together, and nor do words that only
-  // start or end as "and/or" does.
-  unpaired = each("", " (", ")")
-  names = List.filled_by(1 + rng.below(3), at => {
-    var name = "{one_of(["name", "oregon", "orégon", "or2"], edit rng)} {at}"
-    for _ in 0..rng.below(4) {
-      name.add(match rng.below(4) {
-        0 => unpaired
-        1 => one_of([" more", " and", " upland", " éand"], edit rng)
-        2 => one_of([" or less", " OR less", " and/or less", "-And/Or-less"], edit rng)
-        else => " {some_remark(2, edit rng)}"
-      })
-    }
-
-    name
-  })
-
-  cell = names.join(one_of(["/", " / "], edit rng))
-  expect read("tree,bark\n{cell},smooth").species[0].names == names
-  expect read("tree,{cell}\nAsh,smooth").features[0].names == names
-}
-
-test "only the slash of a whole and/or is part of a name" {
-  (cell, names): (Str, List<Text>) = each(
-    ("upland/or not", ["upland", "or not"]),
-    ("this and/other", ["this and", "other"]),
-    ("this and / or that", ["this and", "or that"]),
-    ("this/and/or/that", ["this", "and/or", "that"]),
-  )
-  expect read("tree,bark\n{cell},smooth").species[0].names == names
 }
 
 test "an accent is the same however it's encoded" {

@@ -10,6 +10,7 @@ import extra/term_ui as ui
 import ./app { App }
 import ./guide { Guide, Season }
 import ./guide_csv
+import ./guide_csv/mistakes { BadTable }
 import ./round { Round }
 import ./view
 
@@ -61,7 +62,7 @@ fn main() -> u8 {
   trees = load_guide(options.table_file) catch e {
     return match e {
       io.Error(problem) => io.report(1, "ask-tree: can't read the table: {problem}")
-      guide_csv.BadTable(problem) =>
+      BadTable(problem) =>
         io.report(1, "ask-tree: in the table, {system.unquoted_line(problem.message())}")
     }
   }

@@ -7,7 +7,8 @@ import extra/term_ui as ui
 import ./app { App }
 import ./coach
 import ./guide { Season }
-import ./guide_csv { BadTable, Mistake }
+import ./guide_csv
+import ./guide_csv/mistakes { BadTable, Mistake }
 import ./helpers/quiz { enter, peek_at_species, render }
 import ./helpers/writing { one_of, refusal, ways_to_say_missing }
 import ./request

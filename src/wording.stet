@@ -8,6 +8,9 @@ pub fn tidy(text: Str) -> Text {
   unicode.words(visible).join(" ")
 }
 
+// Returns the text as forms are compared: tidied, with one case and one way to write an accent.
+pub fn folded(text: Str) -> Text { unicode.nfc(unicode.lower(tidy(text))) }
+
 // Returns a name's words in a form that ignores case and punctuation.
 pub fn key_words(name: Str) -> List<Text> {
   key = unicode.name_key(tidy(name)).replace("'", "").replace("’", "")

@@ -9,6 +9,9 @@ pub const ways_to_say_missing: [Str] = [
   "Not known", "not known", "not recorded", "(Not recorded)",
 ]
 
+// Each of these separates two forms.
+pub const plain_joints: [Str] = ["/", " / ", " or ", " and/or "]
+
 pub fn one_of(choices: [Str], edit rng: Rng) -> Text { choices[rng.below(choices.size)] }
 
 // Returns the message that the table is refused with, or else "accepted".
