@@ -1,17 +1,14 @@
 // Reads a guide from a table in CSV, with a column for each feature and a row for each species.
 import csv
 import unicode
-import ./guide { Cell, Feature, Forms, Guide, Names, Season, Species }
+import ./guide { Cell, Feature, Guide, Names, Season, Species }
+import ./guide_csv/cells { is_data, read_cell }
 import ./guide_csv/mistakes { BadTable, Mistake }
-import ./guide_csv/names { split_names, trimmed_lines }
+import ./guide_csv/names { split_names }
 import ./guide_csv/seasons { read_seasons }
-import ./wording { folded }
+import ./wording
 
 pub const built_in: Str = embed "trees.csv"
-
-// Taken as a form, any of these would let missing data rule a species out. They're written as
-// `bare` leaves them, so the first is also "?" or a dash, and the second is "n/a".
-const words_for_missing = ["", "na", "nodata", "notknown", "notrecorded", "unknown"]
 
 // What has been read so far. `taken` has the key words of every name of a feature or a species.
 // `feature_keys` has just the features', and `corner_keys` those that head the column of species.
@@ -231,126 +228,4 @@ fn Draft.take_names(edit self, cell: Str, column: Size) -> Names {
   }
 
   names
-}
-
-// Splits a tidied cell, such as "smooth / scaly" or "smooth or scaly", into its parts.
-fn alternatives(cell: Str) -> List<Text> {
-  trimmed_lines(cell.replace(" and/or ", "\n").replace(" or ", "\n").replace("/", "\n"))
-}
-
-fn read_cell(cell: Str) -> Cell {
-  spec written = alternatives(folded(cell))
-  claim if words_for_missing.has(bare(folded(cell))) { succeeds and result is :missing }
-  claim if succeeds { is_data(result) }
-
-  // No form is lost, which would rule out a species that can have it, and none is made up.
-  claim if succeeds and result is :one_of(forms) {
-    written.all(form => forms.has(form)) and forms.all(form => written.has(form))
-  }
-
-  text = folded(cell)
-  if means_missing(text) { return :missing }
-  parts = alternatives(text)
-
-  // A species that's "smooth?" or "smooth / unknown" may have any form, or just that one.
-  if parts.any(part => part.contains("?") or part.contains("？") or means_missing(part))
-      or has_missing_word(parts) {
-    fail Mistake.doubtful_form(wording.tidy(cell))
-  }
-
-  // "long, pointed" may be one form, and "smooth, scaly" is two.
-  if parts.any(part => part.chars.any(char => is_list_mark(char))) or breaks_a_form(cell, parts) {
-    fail Mistake.joined_forms(wording.tidy(cell))
-  }
-
-  if not is_clear_list(parts) { fail Mistake.unclear_list(wording.tidy(cell)) }
-
-  // Most cells have one form, but a cell of the (forms) row may have thousands.
-  forms = if parts.size > 1 { Set.of(parts).into_list() } else { parts }
-  if Forms.of(forms) is some(known) { :one_of(known) } else { :missing }
-}
-
-// Commas and semicolons, including those of East Asian and Arabic keyboards.
-fn is_list_mark(char: Char) -> Bool { char is ',' | ';' | '，' | '、' | '；' | '،' | '؛' }
-
-// Whether a line break is inside one of the cell's parts, so that a / there would give other parts.
-fn breaks_a_form(cell: Str, parts: [Text]) -> Bool {
-  lines =
-    unicode.split_where(cell, char => char is '\n'..='\r' | '\u{85}' | '\u{2028}' | '\u{2029}')
-  lines.size > 1 and alternatives(folded(lines.join(" / "))) != parts
-}
-
-const around_words = ascii_set(" ()[]")
-
-fn has_or(text: Str) -> Bool { text.split_in(around_words).any(word => word == "or") }
-
-// Whether each part is a whole form, with none of the list's own wording left in it.
-fn is_clear_list(parts: [Text]) -> Bool {
-  if parts.any(part => has_or(part)) { return false }
-
-  parts.size <= 1 or parts.all(part => {
-    not part.starts_with("either ")
-      and not part.ends_with(" and")
-      and part.count("(") == part.count(")")
-      and part.count("[") == part.count("]")
-  })
-}
-
-// The harm: missing data, a doubt or a list that's taken as a form, and so rules species out.
-spec fn is_data(cell: Cell) -> Bool {
-  match cell {
-    :missing => true
-    :one_of(forms) => every form in forms {
-      not form.is_empty()
-        and not form.contains("?")
-        and not form.contains("？")
-        and not words_for_missing.has(bare(form))
-        and not form.chars.any(char => char is ',' | ';')
-    }
-  }
-}
-
-fn means_missing(text: Str) -> Bool {
-  letters = bare(text)
-  words_for_missing.any(each => each == letters)
-}
-
-// Drops spaces and punctuation. Symbols stay, since "+" can be a form, apart from the minus sign,
-// which passes for a dash.
-fn bare(text: Str) -> Text { unicode.split_where(text, char => is_mark(char)).join("") }
-
-fn is_mark(char: Char) -> Bool {
-  kind = unicode.category(char).label
-  char.is_space() or char == '\u{2212}' or kind.starts_with("P") or kind == "Cc"
-}
-
-// Whether a word for missing data is inside a part, as in "smooth (unknown)" or "not known yet", or
-// was cut in two, as "n/a" is.
-fn has_missing_word(parts: [Text]) -> Bool {
-  // Finding the words is slow, and few cells even have the letters.
-  letters = parts.join("").bytes.filter(byte => byte.is_letter())
-  if not words_for_missing.any(each => not each.is_empty() and letters.contains(each)) {
-    return false
-  }
-
-  // "na" is an ordinary word in some languages, so it counts only as a whole remark.
-  text = parts.join(", ").replace(" - ", ", ")
-  words = wording.key_words(text).map(word => bare(word)).filter(word => word != "na")
-  remarks = unicode.split_where(text, char => is_around_remark(char)).map(remark => bare(remark))
-  spells_missing(words) or spells_missing(remarks)
-}
-
-fn is_around_remark(char: Char) -> Bool {
-  char is ',' | ';' | ':' | '(' | ')' | '[' | ']' | '–' | '—'
-}
-
-// Whether one of the bare pieces is a word for missing data, or two in a row make one.
-fn spells_missing(take pieces: List<Text>) -> Bool {
-  pieces.retain(piece => not piece.is_empty())
-  for at, piece in pieces {
-    if words_for_missing.has(piece) { return true }
-    if at > 0 and words_for_missing.has(pieces[at - 1] + piece) { return true }
-  }
-
-  false
 }
