@@ -1,50 +1,16 @@
 // Reads a guide from a table in CSV, with a column for each feature and a row for each species.
+// This file assembles the rows, and the modules in guide_csv/ read what's in their cells.
 import csv
 import unicode
-import ./guide { Cell, Feature, Guide, Names, Season, Species }
+import ./guide { Feature, Guide, Names, Season, Species }
 import ./guide_csv/cells { is_data, read_cell }
+import ./guide_csv/listed_forms { check_forms, form_set, is_listed, lists_just }
 import ./guide_csv/mistakes { BadTable, Mistake }
 import ./guide_csv/names { split_names }
 import ./guide_csv/seasons { read_seasons }
 import ./wording
 
 pub const built_in: Str = embed "trees.csv"
-
-// What has been read so far. `taken` has the key words of every name of a feature or a species.
-// `feature_keys` has just the features', and `corner_keys` those that head the column of species.
-type Draft {
-  features: List<Feature> = [],
-  species: List<Species> = [],
-  lines: List<Size> = [],         // where each species' row starts
-  allowed: List<Set<Text>> = [],  // the (forms) row, in which an empty set allows any form
-  taken: Set<List<Text>> = Set(),
-  feature_keys: Set<List<Text>> = Set(),
-  corner_keys: Set<List<Text>> = Set(),
-  labels: Set<Text> = Set(),
-}
-  claim every each in @species { each.cells.size == @features.size }
-  claim @species.is_empty() or not @features.is_empty()
-  claim is_sound(@features, @species)
-  claim @lines.size == @species.size
-
-  // The harm: a form that the table doesn't list reaches the quiz, whichever row came first.
-  claim every each in @species { is_listed(each, @allowed) }
-
-// Whether each of the species' forms is allowed. Missing data has none, so it always is.
-spec fn is_listed(species: Species, allowed: [Set<Text>]) -> Bool {
-  every at, listed in allowed {
-    if not listed.is_empty() and species.cells.get(at) is some(:one_of(forms)) {
-      every form in forms { listed.has(form) }
-    }
-  }
-}
-
-// Every feature can be seen at some time, and no missing data has been taken as a form.
-spec fn is_sound(features: [Feature], species: [Species]) -> Bool {
-  (every feature in features { not feature.seasons.is_empty() }) and every each in species {
-    every cell in each.cells { is_data(cell) }
-  }
-}
 
 // Reads a table from the bytes of a file.
 pub fn decode(contents: [u8]) -> Guide {
@@ -88,6 +54,33 @@ fn next_row(edit reader: csv.Reader) -> Bool {
 
   reader.next() catch e {
     fail BadTable { line: e.line, mistake: :not_csv("{e.kind.message()}") }
+  }
+}
+
+// What has been read so far. `taken` has the key words of every name of a feature or a species.
+// `feature_keys` has just the features', and `corner_keys` those that head the column of species.
+type Draft {
+  features: List<Feature> = [],
+  species: List<Species> = [],
+  lines: List<Size> = [],         // where each species' row starts
+  allowed: List<Set<Text>> = [],  // the (forms) row, in which an empty set allows any form
+  taken: Set<List<Text>> = Set(),
+  feature_keys: Set<List<Text>> = Set(),
+  corner_keys: Set<List<Text>> = Set(),
+  labels: Set<Text> = Set(),
+}
+  claim every each in @species { each.cells.size == @features.size }
+  claim @species.is_empty() or not @features.is_empty()
+  claim is_sound(@features, @species)
+  claim @lines.size == @species.size
+
+  // The harm: a form that the table doesn't list reaches the quiz, whichever row came first.
+  claim every each in @species { is_listed(each, @allowed) }
+
+// Every feature can be seen at some time, and no missing data has been taken as a form.
+spec fn is_sound(features: [Feature], species: [Species]) -> Bool {
+  (every feature in features { not feature.seasons.is_empty() }) and every each in species {
+    every cell in each.cells { is_data(cell) }
   }
 }
 
@@ -174,6 +167,18 @@ fn Draft.add_features(edit self, headings: [Text]) {
   @corner_keys = Set.of(name_keys("species") + name_keys(headings[0]))
 }
 
+// The learner types features and species on the same line, so no two of them may share a name.
+fn Draft.take_names(edit self, cell: Str, column: Size) -> Names {
+  names = Names.of(split_names(cell)) else fail Mistake.no_name(column)
+  for name in names {
+    key = wording.key_words(name)
+    if key.is_empty() { fail Mistake.no_name(column) }
+    if not @taken.add(key) { fail Mistake.name_taken(name) }
+  }
+
+  names
+}
+
 fn Draft.describe_features(edit self, label: Str, cells: [Text]) {
   if not @labels.add(label) { fail Mistake.repeated_row(label) }
   match label {
@@ -191,41 +196,4 @@ fn Draft.list_forms(edit self, cells: [Text]) {
   allowed = cells.map(cell => read_cell(cell)).map(cell => form_set(cell))
   for at, species in @species { check_forms(species, @lines[at], @features, allowed) }
   @allowed = allowed
-}
-
-fn form_set(cell: Cell) -> Set<Text> {
-  claim lists_just(result, cell)
-
-  if cell is :one_of(forms) { Set.of(forms) } else { Set() }
-}
-
-spec fn lists_just(listed: Set<Text>, cell: Cell) -> Bool {
-  match cell {
-    :missing => listed.is_empty()
-    :one_of(forms) => (every form in forms { listed.has(form) })
-      and every form in listed { forms.has(form) }
-  }
-}
-
-fn check_forms(species: Species, line: Size, features: [Feature], allowed: [Set<Text>]) {
-  claim succeeds == is_listed(species, allowed)
-
-  for at, listed in allowed {
-    if listed.is_empty() { continue }
-    :one_of(forms) = species.cells[at] else continue
-    form = forms.first_where(each => not listed.has(each)) else continue
-    fail BadTable { line, mistake: :unlisted_form(form, features[at].name(), listed.keys()) }
-  }
-}
-
-// The learner types features and species on the same line, so no two of them may share a name.
-fn Draft.take_names(edit self, cell: Str, column: Size) -> Names {
-  names = Names.of(split_names(cell)) else fail Mistake.no_name(column)
-  for name in names {
-    key = wording.key_words(name)
-    if key.is_empty() { fail Mistake.no_name(column) }
-    if not @taken.add(key) { fail Mistake.name_taken(name) }
-  }
-
-  names
 }
