@@ -2,7 +2,7 @@
 import unicode
 import ../guide { Cell, Forms }
 import ../wording { folded }
-import ./missing_data { bare, has_missing_word, means_missing, words_for_missing }
+import ./missing_data { bare, is_bare_missing_data, means_missing, mentions_missing }
 import ./mistakes { Mistake }
 import ./names { trimmed_lines }
 
@@ -14,7 +14,7 @@ pub spec fn is_data(cell: Cell) -> Bool {
       not form.is_empty()
         and not form.contains("?")
         and not form.contains("？")
-        and not words_for_missing.has(bare(form))
+        and not is_bare_missing_data(bare(form))
         and not form.chars.any(char => char is ',' | ';')
     }
   }
@@ -22,7 +22,7 @@ pub spec fn is_data(cell: Cell) -> Bool {
 
 pub fn read_cell(cell: Str) -> Cell {
   spec written = alternatives(folded(cell))
-  claim if words_for_missing.has(bare(folded(cell))) { succeeds and result is :missing }
+  claim if is_bare_missing_data(bare(folded(cell))) { succeeds and result is :missing }
   claim if succeeds { is_data(result) }
 
   // No form is lost, which would rule out a species that can have it, and none is made up.
@@ -35,10 +35,7 @@ pub fn read_cell(cell: Str) -> Cell {
   parts = alternatives(text)
 
   // A species that's "smooth?" or "smooth / unknown" may have any form, or just that one.
-  if parts.any(part => part.contains("?") or part.contains("？") or means_missing(part))
-      or has_missing_word(parts) {
-    fail Mistake.doubtful_form(wording.tidy(cell))
-  }
+  if mentions_missing(parts) { fail Mistake.doubtful_form(wording.tidy(cell)) }
 
   // "long, pointed" may be one form, and "smooth, scaly" is two.
   if parts.any(part => part.chars.any(char => is_list_mark(char))) or breaks_a_form(cell, parts) {
