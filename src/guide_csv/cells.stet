@@ -4,7 +4,6 @@ import ../guide { Cell, Forms }
 import ../wording { folded }
 import ./missing_data { bare, is_bare_missing_data, means_missing, mentions_missing }
 import ./mistakes { Mistake }
-import ./names { trimmed_lines }
 
 // The harm: missing data, a doubt or a list that's taken as a form, and so rules species out.
 pub spec fn is_data(cell: Cell) -> Bool {
@@ -51,7 +50,18 @@ pub fn read_cell(cell: Str) -> Cell {
 
 // Splits a tidied cell, such as "smooth / scaly" or "smooth or scaly", into its parts.
 fn alternatives(cell: Str) -> List<Text> {
-  trimmed_lines(cell.replace(" and/or ", "\n").replace(" or ", "\n").replace("/", "\n"))
+  var parts = List<Text>()
+
+  // "and/or" comes first, or its / would leave an "and" and an "or" in the parts.
+  for list in cell.split_text(" and/or ") {
+    for choice in list.split_text(" or ") {
+      for part in choice.split('/') {
+        if not part.is_blank() { parts.push(part.trim()) }
+      }
+    }
+  }
+
+  parts
 }
 
 // Commas and semicolons, including those of East Asian and Arabic keyboards.

@@ -5,42 +5,30 @@ import ../wording
 // Splits a tidied cell, such as "bark / trunk", into its names. Nothing is split inside a pair of
 // round brackets, as in "leaf (upper/lower side)".
 pub fn split_names(cell: Str) -> List<Text> {
-  var text = "", done = 0
-  for (start, end) in outer_brackets(cell) {
-    text.add(name_per_line(cell[done..start]) + cell[start..end])
-    done = end
+  var names = List<Str>(), start = 0
+  for slash in slashes_outside_brackets(cell) {
+    if is_and_or(cell[start..slash], cell[slash + 1..]) { continue }
+    names.push(cell[start..slash])
+    start = slash + 1
   }
 
-  trimmed_lines(text + name_per_line(cell[done..]))
+  names.push(cell[start..])
+  names.filter(name => not name.is_blank()).map(name => "{name.trim()}")
 }
 
-// Returns where each pair of round brackets starts and ends, apart from those inside another pair.
-fn outer_brackets(text: Str) -> List<(Size, Size)> {
-  var open = List<Size>(), pairs = List<(Size, Size)>()
+// Returns where each / is, apart from those inside a pair of round brackets. A bracket may have no
+// partner, so a slash is dropped only once its pair closes.
+fn slashes_outside_brackets(text: Str) -> List<Size> {
+  var slashes = List<Size>(), open_brackets = List<Size>()
   for at, byte in text.bytes {
-    if byte == '(' { open.push(at) }
-    if byte == ')' and open.pop() is some(start) {
-      while pairs.last() is some((inner, _)) and inner > start { _ = pairs.pop() }
-      pairs.push((start, at + 1))
+    if byte == '/' { slashes.push(at) }
+    if byte == '(' { open_brackets.push(at) }
+    if byte == ')' and open_brackets.pop() is some(open) {
+      while slashes.last() is some(slash) and slash > open { _ = slashes.pop() }
     }
   }
 
-  pairs
-}
-
-// Puts a line break for each / but that of an "and/or". A tidied cell has none of its own.
-fn name_per_line(text: Str) -> Text {
-  pieces = text.split('/').list()
-  var lines = ""
-  for at, piece in pieces {
-    if at > 0 {
-      lines.add(if is_and_or(pieces[at - 1], piece) { "/" } else { "\n" })
-    }
-
-    lines.add(piece)
-  }
-
-  lines
+  slashes
 }
 
 // Whether the words that touch a / are "and" before it and "or" after it.
@@ -48,8 +36,4 @@ fn is_and_or(before: Str, after: Str) -> Bool {
   (_, left) = unicode.split_suffix_where(before, char => not wording.ends_word(char))
   (right, _) = unicode.split_prefix_where(after, char => not wording.ends_word(char))
   left.equals_no_case_ascii("and") and right.equals_no_case_ascii("or")
-}
-
-pub fn trimmed_lines(text: Str) -> List<Text> {
-  text.split('\n').map(line => "{line.trim()}").filter(line => not line.is_empty())
 }
