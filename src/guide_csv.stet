@@ -163,7 +163,7 @@ fn Draft.add_features(edit self, headings: [Text]) {
     @features.push(Feature { names, seasons: copy Season.all })
   }
 
-  @feature_keys = @taken
+  @feature_keys = Set.of(headings[1..].flat_map(heading => name_keys(heading)))
   @corner_keys = Set.of(name_keys("species") + name_keys(headings[0]))
 }
 

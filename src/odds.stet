@@ -14,6 +14,10 @@ type Column { cells: List<List<Size>>, form_count: Size }
 // The species that a look would leave, added up over the species that the tree could be. It's
 // scaled to a whole number of any size, so two for the same species compare exactly as their
 // averages do.
+//
+// The coach sorts these, and a Nat has no `<`. So the number is kept as its bytes, highest first
+// and with no leading zeros. A record is ordered field by field, so `byte_count` has to come first:
+// the longer number is the larger, and the bytes decide only between two of one length.
 pub type Total { byte_count: Size, bytes: List<u8> }
 
 Total is Ordered
