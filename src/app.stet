@@ -14,9 +14,13 @@ pub type Reply =
   | ambiguous(List<Topic>)
   | unknown(Text)
 
-// `verdict` and `review` are none until the tree is named. `outcomes` has one for each tree that
-// has been. `gaps` says which features are known to have no data. It's worked out at each look,
-// since a screen is drawn at every key.
+// What she's told once she has named the tree: the verdict on her name, and the review of her
+// looks.
+pub data Feedback { verdict: Verdict, review: Review }
+
+// `feedback` is none until the tree is named. `outcomes` has one for each tree that has been.
+// `gaps` says which features are known to have no data. It's worked out at each look, since a
+// screen is drawn at every key.
 pub type App {
   pub typed: Text = "",
   pub is_guide_open: Bool = false,
@@ -25,8 +29,7 @@ pub type App {
   pub readonly gaps: List<Bool>,
   pub readonly reply: Reply = :welcome,
   pub readonly had_hint: Bool = false,  // on this tree
-  pub readonly verdict: Verdict? = none,
-  pub readonly review: Review? = none,
+  pub readonly feedback: Feedback? = none,
   pub readonly outcomes: List<Outcome> = [],
   pub readonly trees_on_par: Size = 0,
   fixed_season: Season?,
@@ -35,14 +38,14 @@ pub type App {
   claim if @fixed_season is some(season) { @round.season == season }
 
   // A verdict is the one that the rules give on this tree, and it's the latest to be scored.
-  claim if @verdict is some(verdict) {
+  claim if @feedback?.verdict is some(verdict) {
     verdict.named < @round.guide.species.size
       and verdict == @round.name(verdict.named)
       and @outcomes.last() == verdict.outcome
   }
 
   // A verdict comes with the coach's review of this very round.
-  claim if @verdict is none { @review is none } else { identical(@review, coach.review(@round)) }
+  claim if @feedback?.review is some(review) { identical(review, coach.review(@round)) }
   claim @trees_on_par <= @outcomes.count(outcome => outcome == :identified)
 
   // A hint on the screen is the one for her notes, and it's held against this tree.
@@ -62,7 +65,7 @@ pub type App {
 pub fn App.new(take trees: Frozen<Guide>, fixed_season: Season?, seed: Int) -> App {
   claim identical(result.round.guide, trees) and result.fixed_season == fixed_season
   claim result.round.observations.is_empty()
-    and result.verdict is none
+    and result.feedback is none
     and result.outcomes.is_empty()
     and not result.had_hint
 
@@ -80,18 +83,18 @@ fn deal(take trees: Frozen<Guide>, fixed_season: Season?, edit rng: Rng) -> Roun
 // Acts on the line that has been typed.
 pub fn App.submit(edit self) {
   // A tree is named once. Its verdict can't be improved after the answer has been shown.
-  claim if old @verdict is not none { identical(self, old self) }
+  claim if old @feedback is not none { identical(self, old self) }
 
   // Only a species' whole name ends the round, and it's that species that's judged.
   spec meaning = request.understand(old @round.guide, old @typed)
-  spec is_heard = old @verdict is none and not (old @typed).is_blank()
+  spec is_heard = old @feedback is none and not (old @typed).is_blank()
   claim if is_heard {
-    @verdict == if meaning is :exact(:species(at)) { (old @round).name(at) } else { none }
+    @feedback?.verdict == if meaning is :exact(:species(at)) { (old @round).name(at) } else { none }
   }
 
   // The score gains that verdict, and changes in no other way.
   claim @outcomes
-    == if is_heard and @verdict is some(verdict) {
+    == if is_heard and @feedback?.verdict is some(verdict) {
       old @outcomes + [verdict.outcome]
     } else {
       old @outcomes
@@ -99,10 +102,10 @@ pub fn App.submit(edit self) {
 
   // The tree is on par if it's identified, with no hint, in no more looks than the coach's route.
   claim if is_heard
-      and @verdict?.outcome == :identified
+      and @feedback is some(feedback)
+      and feedback.verdict.outcome == :identified
       and not old @had_hint
-      and @review is some(review)
-      and @round.observations.size <= review.route.size {
+      and @round.observations.size <= feedback.review.route.size {
     @trees_on_par == old @trees_on_par + 1
   } else {
     @trees_on_par == old @trees_on_par
@@ -119,7 +122,7 @@ pub fn App.submit(edit self) {
     identical(@round, old @round)
   }
 
-  if @verdict is not none or @typed.is_blank() { return }
+  if @feedback is not none or @typed.is_blank() { return }
 
   typed = replace(edit @typed, "")
   match request.understand(@round.guide, typed) {
@@ -144,8 +147,7 @@ spec fn App.looks_like(self, other: App) -> Bool {
     and @gaps == other.gaps
     and @reply == other.reply
     and @had_hint == other.had_hint
-    and @verdict == other.verdict
-    and identical(@review, other.review)
+    and identical(@feedback, other.feedback)
     and @outcomes == other.outcomes
     and @trees_on_par == other.trees_on_par
     and @typed == other.typed
@@ -158,12 +160,12 @@ spec fn App.looks_like(self, other: App) -> Bool {
 pub fn keeps_secret(edit one: App, edit other: App) -> ProofOnly<Bool> fails nothing {
   claim result
 
-  spec were_alike = one.looks_like(other) and one.verdict is none
+  spec were_alike = one.looks_like(other) and one.feedback is none
   one.submit()
   other.submit()
   proof_only(
     if were_alike {
-      (one.verdict is not none and other.verdict is not none)
+      (one.feedback is not none and other.feedback is not none)
         or one.round.observations != other.round.observations
         or one.looks_like(other)
     }
@@ -193,7 +195,7 @@ fn inspected(take round: Round, feature: Size) -> (Round, Look) {
 }
 
 fn App.inspect(edit self, feature: Size) {
-  proved require @verdict is none
+  proved require @feedback is none
 
   @reply = :looked(feature, @round.inspect(feature))
   @gaps = known_gaps(@round.guide, @round.observations)
@@ -208,14 +210,13 @@ fn App.give_hint(edit self) {
 }
 
 fn App.name_tree(edit self, species: Size) {
-  proved require @verdict is none
+  proved require @feedback is none
 
   verdict = @round.name(species)
   review = coach.review(@round)
   @outcomes.push(verdict.outcome)
   if is_on_par(verdict.outcome, @had_hint, review) { @trees_on_par += 1 }
-  @verdict = verdict
-  @review = review
+  @feedback = Feedback { verdict, review }
 }
 
 fn is_on_par(outcome: Outcome, had_hint: Bool, review: Review) -> Bool {
@@ -223,7 +224,7 @@ fn is_on_par(outcome: Outcome, had_hint: Bool, review: Review) -> Bool {
 }
 
 pub fn App.next_tree(edit self) {
-  claim @round.observations.is_empty() and @verdict is none and @reply is :welcome
+  claim @round.observations.is_empty() and @feedback is none and @reply is :welcome
   claim identical(@round.guide, old @round.guide) and @outcomes == old @outcomes
   claim not @had_hint and @trees_on_par == old @trees_on_par
 
@@ -231,8 +232,7 @@ pub fn App.next_tree(edit self) {
   @gaps = known_gaps(@round.guide, @round.observations)
   @reply = :welcome
   @had_hint = false
-  @verdict = none
-  @review = none
+  @feedback = none
 }
 
 pub fn App.tally(self, outcome: Outcome) -> Int { @outcomes.count(each => each == outcome) }

@@ -13,7 +13,7 @@ test "a feature is inspected, if it's in season" {
 test "a line that isn't understood costs nothing" {
   var app = app_with(beech, :winter)
   enter(edit app, each("", "roots", "oak"))
-  expect app.verdict is none and app.round.observations.is_empty()
+  expect app.feedback is none and app.round.observations.is_empty()
 }
 
 test "a hint changes neither this tree, nor the notes, nor the trees to come" (seed: u8) {
@@ -30,9 +30,9 @@ test "a hint changes neither this tree, nor the notes, nor the trees to come" (s
 test "part of a species' name is filled in, and a second Enter names it" {
   var app = app_with(beech, :winter)
   enter(edit app, "bee")
-  expect app.typed == "Beech" and app.verdict is none
+  expect app.typed == "Beech" and app.feedback is none
   app.submit()
-  expect app.verdict?.outcome == :guessed
+  expect app.feedback?.verdict.outcome == :guessed
 }
 
 test "a tree is scored once, and the next starts afresh" {
@@ -40,7 +40,7 @@ test "a tree is scored once, and the next starts afresh" {
   for line in ["buds", "ash", "beech"] { enter(edit app, line) }
   expect app.outcomes == [:mistaken]
   app.next_tree()
-  expect app.verdict is none and app.round.observations.is_empty() and app.tally(:mistaken) == 1
+  expect app.feedback is none and app.round.observations.is_empty() and app.tally(:mistaken) == 1
 }
 
 test "every species is dealt, in every season that's allowed" {

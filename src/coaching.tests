@@ -129,7 +129,7 @@ test "after any looks, the hints lead to where any name that fits is identified"
   for species in plan.fitting(app.notes()) {
     var answered = copy app
     enter(edit answered, "kind {species}")
-    expect answered.verdict?.outcome == :identified
+    expect answered.feedback?.verdict.outcome == :identified
   }
 }
 
@@ -137,7 +137,7 @@ test "each look is marked by the notes that came before it" (plan: Plan, looks: 
   var app = plan.quiz()
   for feature in looks { enter(edit app, "part {feature}") }
   enter(edit app, "kind 0")
-  review = app.review else panic("the tree was named")
+  review = app.feedback?.review else panic("the tree was named")
   notes = app.notes()
   expect review.looks.map(((step, _)) => step.seen) == app.round.observations
   for at, (step, mark) in review.looks {
@@ -158,7 +158,7 @@ test "the coach's route is what following the hints takes on this very tree" (
   var app = plan.quiz()
   for feature in looks { enter(edit app, "part {feature}") }
   enter(edit app, "kind {named % plan.rows.size}")
-  review = app.review else panic("the tree was named")
+  review = app.feedback?.review else panic("the tree was named")
   expect review.route.map(step => step.seen) == followed.round.observations
   for at, step in review.route {
     expect step.left == plan.fitting(followed.notes()[..at + 1]).size
@@ -185,7 +185,9 @@ test "the score counts the trees identified with no hint, in no more looks than 
     enter(edit app, "kind {turn.named % plan.rows.size}")
 
     took = Set.of(turn.looks.filter(feature => plan.out_of_season != feature)).size
-    if app.verdict?.outcome == :identified and not turn.has_hint and took <= followed.notes().size {
+    if app.feedback?.verdict.outcome == :identified
+        and not turn.has_hint
+        and took <= followed.notes().size {
       on_par += 1
     }
 

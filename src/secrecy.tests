@@ -56,7 +56,7 @@ fn screens(take app: App, presses: [Str], size: (Int, Int)) -> List<Screen> {
   for at in 0..=presses.size {
     if at > 0 { session.send_keys(presses[at - 1], uses_alt: false) }
     frame = render(edit session, edit app)
-    expect app.verdict is none
+    expect app.feedback is none
     seen.push(Screen { rows: frame.runs(), cursor: frame.cursor })
   }
 

@@ -144,7 +144,7 @@ test "a round follows the table as it was written" (
   for named in everyone {
     var answered = copy app
     enter(edit answered, species_names[named])
-    verdict = answered.verdict else panic("the name wasn't understood")
+    verdict = answered.feedback?.verdict else panic("the name wasn't understood")
     expect verdict.lookalikes.map(each => Int(each.species))
       == possible.filter(each => each != hidden)
     expect (verdict.overlooked is none) == possible.has(named)

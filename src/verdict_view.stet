@@ -1,6 +1,7 @@
 // The screen that follows a name: whether it's accepted, and what else the tree could have been.
 import extra/term_ui as ui
 import extra/tui { Run, Style }
+import ./app { Feedback }
 import ./coach { Mark, Review, Step }
 import ./guide { Guide }
 import ./phrases { caution, faint, run, strong }
@@ -12,7 +13,8 @@ table headline(outcome: Outcome) -> (Str, Style) {
   :mistaken   => ("Not this time.", Style { color: :red, bold: true })
 }
 
-pub fn show(round: Round, verdict: Verdict, review: Review, had_hint: Bool, columns: Int) {
+pub fn show(round: Round, feedback: Feedback, had_hint: Bool, columns: Int) {
+  Feedback { verdict, review } = feedback
   ui.panel("The tree in {round.season.name}", padding: (1, 0), () => ui.scroll("verdict", () => {
     ui.column(gap: 1, () => {
       (title, style) = headline(verdict.outcome)

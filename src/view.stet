@@ -16,10 +16,8 @@ pub fn show(edit app: App) {
   if app.is_guide_open {
     ui.with_size((columns, _) => guide_view.show(edit app, columns))
     if ui.is_pressed(:escape) { app.is_guide_open = false }
-  } else if app.verdict is some(verdict) and app.review is some(review) {
-    ui.with_size(
-      (columns, _) => verdict_view.show(app.round, verdict, review, app.had_hint, columns)
-    )
+  } else if app.feedback is some(feedback) {
+    ui.with_size((columns, _) => verdict_view.show(app.round, feedback, app.had_hint, columns))
 
     // This isn't Enter, so that pressing that once too often can't skip the verdict.
     if ui.is_pressed(:char('n'), help: "next tree") { app.next_tree() }

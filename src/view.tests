@@ -250,7 +250,7 @@ test "every lookalike is on the screen, under its own separator" (
 
   session.send_keys("{trees.species[choice % trees.species.size].name()}\r")
   shown = paragraphs(render(edit session, edit app).text())
-  verdict = app.verdict else panic("the tree wasn't named")
+  verdict = app.feedback?.verdict else panic("the tree wasn't named")
 
   expect shown.count(
     paragraph => paragraph.contains("On this tree:") or paragraph.contains("Nothing in")
@@ -326,7 +326,7 @@ test "Enter names whichever species the screen offers" (presses: Presses) {
   var answered = copy app, session = ui.Session.new((80, 24))
   session.send_keys("{typed}\r", uses_alt: false)
   _ = render(edit session, edit answered)
-  verdict = answered.verdict else panic("Enter named nothing")
+  verdict = answered.feedback?.verdict else panic("Enter named nothing")
   expect offer.starts_with("{app.round.guide.species[verdict.named].name()}.")
 }
 
