@@ -3,7 +3,7 @@ import random { Rng }
 import ./coach { Hint, Review }
 import ./guide { Guide, Season }
 import ./request { Topic }
-import ./round { Look, Outcome, Round, Verdict, are_gaps, known_gaps }
+import ./round { GapFinder, Look, Outcome, Round, Verdict, are_gaps }
 
 // The answer to the last line that was entered.
 pub type Reply =
@@ -32,6 +32,7 @@ pub type App {
   pub readonly feedback: Feedback? = none,
   pub readonly outcomes: List<Outcome> = [],
   pub readonly trees_on_par: Size = 0,
+  gap_finder: GapFinder,
   fixed_season: Season?,
   rng: Rng,
 }
@@ -54,6 +55,7 @@ pub type App {
   }
 
   // The gaps are the ones for her notes as they stand, whichever tree this is.
+  claim @gap_finder.follows(@round.guide, @round.observations)
   claim are_gaps(@gaps, @round.guide, @round.observations)
 
   // What a reply says that she saw is in her notes.
@@ -70,7 +72,9 @@ pub fn App.new(take trees: Frozen<Guide>, fixed_season: Season?, seed: Int) -> A
     and not result.had_hint
 
   var rng = random.new(seed)
-  App { gaps: known_gaps(trees, []), round: deal(trees, fixed_season, edit rng), fixed_season, rng }
+  round = deal(trees, fixed_season, edit rng)
+  gap_finder = GapFinder.new(round.guide)
+  App { round, gaps: gap_finder.known_gaps(), gap_finder, fixed_season, rng }
 }
 
 // Each draw ignores the earlier ones, so that they give no clue to it.
@@ -197,8 +201,10 @@ fn inspected(take round: Round, feature: Size) -> (Round, Look) {
 fn App.inspect(edit self, feature: Size) {
   proved require @feedback is none
 
-  @reply = :looked(feature, @round.inspect(feature))
-  @gaps = known_gaps(@round.guide, @round.observations)
+  look = @round.inspect(feature)
+  if look is :seen(seen) { @gap_finder.note(seen) }
+  @gaps = @gap_finder.known_gaps()
+  @reply = :looked(feature, look)
 
   // The guide next opens at this feature. The features are its first pages.
   @guide_page = feature
@@ -229,7 +235,8 @@ pub fn App.next_tree(edit self) {
   claim not @had_hint and @trees_on_par == old @trees_on_par
 
   @round = deal(@round.guide, @fixed_season, edit @rng)
-  @gaps = known_gaps(@round.guide, @round.observations)
+  @gap_finder = GapFinder.new(@round.guide)
+  @gaps = @gap_finder.known_gaps()
   @reply = :welcome
   @had_hint = false
   @feedback = none

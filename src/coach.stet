@@ -2,7 +2,7 @@
 // tree.
 import ./guide { Guide, Season }
 import ./odds { Odds, Total }
-import ./round { Observation, Round, could_give, fits, is_gap, is_useful, might_rule_out }
+import ./round { GapFinder, Observation, Round, fits, is_gap, is_useful, might_rule_out }
 
 // `average_left` is how many species are still possible after the look, averaged over every tree.
 pub data FirstLook { feature: Size, average_left: F64 }
@@ -130,24 +130,22 @@ fn route(take coach: Coach, take replay: Round) -> List<Step> {
   steps
 }
 
-// Follows a run of looks. `possible` has the species that the notes so far haven't ruled out, and
-// `alike` those that could have given them, which decide the rows that say there's no data.
+// Follows a run of looks. `possible` has the species that the notes so far haven't ruled out.
 type Coach {
   trees: Frozen<Guide>,
   season: Season,
   odds: Frozen<Odds>,
   notes: List<Observation> = [],
   possible: List<Size>,
-  alike: List<Size>,
+  gap_finder: GapFinder,
 }
   claim identical(@odds, Frozen.of(Odds.new(@trees)))
   claim @possible == every_species(@trees).filter(species => fits(@trees, @notes, species))
-  claim every at in @alike { at < @trees.species.size }
-  claim every at, species in @trees.species { @alike.has(at) == could_give(species, @notes) }
+  claim @gap_finder.follows(@trees, @notes)
 
 fn Coach.new(take trees: Frozen<Guide>, season: Season) -> Coach {
-  all = every_species(trees)
-  Coach { odds: Frozen.of(Odds.new(trees)), possible: all, alike: all, trees, season }
+  odds = Frozen.of(Odds.new(trees))
+  Coach { odds, possible: every_species(trees), gap_finder: GapFinder.new(trees), trees, season }
 }
 
 fn coach_after(trees: Frozen<Guide>, season: Season, notes: [Observation]) -> Coach {
@@ -161,7 +159,7 @@ fn coach_after(trees: Frozen<Guide>, season: Season, notes: [Observation]) -> Co
 fn Coach.note(edit self, seen: Observation) {
   proof narrows(@trees, @notes, seen, every_species(@trees))
   @possible.retain(at => not seen.rules_out(@trees.species[at]))
-  @alike.retain(at => seen.could_be_of(@trees.species[at]))
+  @gap_finder.note(seen)
   @notes.push(seen)
 }
 
@@ -253,8 +251,7 @@ fn Coach.mark(self, feature: Size) -> Mark {
 fn Coach.is_useless(self, feature: Size) -> Bool {
   claim result == not is_useful(@trees, @notes, feature)
 
-  @alike.all(at => @trees.species[at].cells[feature] is :missing)
-    or have_same_forms(@trees, @possible, feature)
+  @gap_finder.is_known_gap(feature) or have_same_forms(@trees, @possible, feature)
 }
 
 fn have_same_forms(trees: Guide, possible: [Size], feature: Size) -> Bool {

@@ -22,23 +22,37 @@ pub spec fn are_gaps(gaps: [Bool], trees: Guide, notes: [Observation]) -> Bool {
     and every feature, is_marked in gaps { is_marked == is_gap(trees, notes, feature) }
 }
 
-// Returns, for each feature, whether a look is known to find no data. This isn't given the round,
-// since a gap of the hidden tree's own would be a clue to it.
-pub fn known_gaps(trees: Guide, notes: [Observation]) -> List<Bool> {
-  claim are_gaps(result, trees, notes)
+// Follows her notes, and finds the gaps for both the screen and the coach. It isn't given the
+// round, since a gap of the hidden tree's own would be a clue to it. `alike` has the species that
+// could have given the notes. Comparing forms is slow, so it's narrowed once for each note.
+pub type GapFinder { trees: Frozen<Guide>, alike: List<Size> }
+  claim every at in @alike { at < @trees.species.size }
 
-  var gaps = List.filled(trees.features.size, true)
-  for species in trees.species {
-    in_common = List.filled_by(gaps.size, at => gaps[at] and species.cells[at] is :missing)
-
-    // Comparing forms is slow, so that's only done for a species that would fill a gap.
-    if in_common != gaps and notes.all(seen => seen.could_be_of(species)) { gaps = in_common }
-  }
-
-  gaps
+// Whether the finder is up to date with these notes.
+pub spec fn GapFinder.follows(self, trees: Frozen<Guide>, notes: [Observation]) -> Bool {
+  identical(@trees, trees)
+    and every at, species in trees.species { @alike.has(at) == could_give(species, notes) }
 }
 
-pub fn Observation.could_be_of(self, species: Species) -> Bool {
+pub fn GapFinder.new(take trees: Frozen<Guide>) -> GapFinder {
+  GapFinder { alike: List.filled_by(trees.species.size, at => at), trees }
+}
+
+pub fn GapFinder.note(edit self, seen: Observation) {
+  @alike.retain(at => seen.could_be_of(@trees.species[at]))
+}
+
+// Whether a look at the feature is known to find no data.
+pub fn GapFinder.is_known_gap(self, feature: Size) -> Bool {
+  @alike.all(at => @trees.species[at].cells[feature] is :missing)
+}
+
+// Returns that for each feature.
+pub fn GapFinder.known_gaps(self) -> List<Bool> {
+  List.filled_by(@trees.features.size, feature => @is_known_gap(feature))
+}
+
+fn Observation.could_be_of(self, species: Species) -> Bool {
   match species.cells[@feature] {
     :missing => @form is none
     :one_of(forms) => @form is some(form) and forms.has(form)

@@ -143,7 +143,8 @@ test "a gap is known once every tree that could have given the notes has it" {
     Elm,ridged / scaly,brown,?
     Lime,?,red,?
     """)
-  expect known_gaps(trees, []) == [false, false, true]
+  var finder = GapFinder.new(Frozen.of(trees))
+  expect finder.known_gaps() == [false, false, true]
 
   (form, gaps): (Text?, List<Bool>) = each(
     ("smooth", [false, true, true]),  // The lime isn't ruled out, but it would have shown no bark.
@@ -151,5 +152,6 @@ test "a gap is known once every tree that could have given the notes has it" {
     ("scaly", [false, false, true]),
     (none, [true, false, true]),
   )
-  expect known_gaps(trees, [Observation { feature: bark, form }]) == gaps
+  finder.note(Observation { feature: bark, form })
+  expect finder.known_gaps() == gaps
 }
