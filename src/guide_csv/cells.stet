@@ -50,13 +50,16 @@ pub fn read_cell(cell: Str) -> Cell {
 
 // Splits a tidied cell, such as "smooth / scaly" or "smooth or scaly", into its parts.
 fn alternatives(cell: Str) -> List<Text> {
+  claim every part in result { not part.is_empty() }
+
   var parts = List<Text>()
 
   // "and/or" comes first, or its / would leave an "and" and an "or" in the parts.
   for list in cell.split_text(" and/or ") {
     for choice in list.split_text(" or ") {
       for part in choice.split('/') {
-        if not part.is_blank() { parts.push(part.trim()) }
+        trimmed = part.trim()
+        if not trimmed.is_empty() { parts.push(trimmed) }
       }
     }
   }
