@@ -35,10 +35,16 @@ pub spec fn GapFinder.follows(self, trees: Frozen<Guide>, notes: [Observation]) 
 }
 
 pub fn GapFinder.new(take trees: Frozen<Guide>) -> GapFinder {
+  claim result.follows(trees, [])
+
   GapFinder { alike: List.filled_by(trees.species.size, at => at), trees }
 }
 
 pub fn GapFinder.note(edit self, seen: Observation) {
+  claim every notes: List<Observation> {
+    if (old self).follows(@trees, notes) { @follows(@trees, notes + [seen]) }
+  }
+
   @alike.retain(at => seen.could_be_of(@trees.species[at]))
 }
 
@@ -49,6 +55,10 @@ pub fn GapFinder.is_known_gap(self, feature: Size) -> Bool {
 
 // Returns that for each feature.
 pub fn GapFinder.known_gaps(self) -> List<Bool> {
+  claim every notes: List<Observation> {
+    if @follows(@trees, notes) { are_gaps(result, @trees, notes) }
+  }
+
   List.filled_by(@trees.features.size, feature => @is_known_gap(feature))
 }
 
