@@ -29,11 +29,13 @@ pub fn mentions_missing(parts: [Text]) -> Bool {
   // Finding the words is slow, and few cells even have the letters.
   if not has_the_letters(parts) { return false }
 
+  // It may be a word, as in "colour unknown", or a remark, as in "NA - evergreen". It may also span
+  // two of either, as in "not known yet" or "n/a evergreen".
   words = bare_words(parts)
   remarks = bare_remarks(parts)
-  words.any(word => phrases.has(word))  // "colour unknown"
-    or remarks.any(remark => is_phrase_or_abbreviation(remark))  // "NA - evergreen"
-    or spans_two(words)                                          // "not known yet", "n/a evergreen"
+  words.any(word => phrases.has(word))
+    or remarks.any(remark => is_phrase_or_abbreviation(remark))
+    or spans_two(words)
     or spans_two(remarks)
 }
 
@@ -64,11 +66,16 @@ fn spans_two(pieces: [Text]) -> Bool {
 fn bare_words(parts: [Text]) -> List<Text> {
   var words = List<Text>()
   for part in parts {
-    for word in wording.key_words(part) { push_bare(edit words, word) }
+    for word in unicode.split_where(part, char => separates_words(char)) {
+      push_bare(edit words, word)
+    }
   }
 
   words
 }
+
+// An apostrophe doesn't, so the French "n'a pas" has no "n/a" in it.
+fn separates_words(char: Char) -> Bool { wording.ends_word(char) and char is not '\'' | '’' }
 
 // A remark is a part, or a stretch of one that punctuation sets off. A hyphen does that only with a
 // space on each side, as in "NA - evergreen", since otherwise it joins words, as in "Na-rich".
