@@ -1,9 +1,44 @@
 # Ask About the Tree
-A terminal quiz for beginning naturalists. A tree is hidden, and you type what you'd inspect, such as `bark`, `leaf edge` or `buds`. The season limits what you can see, and trees of one species vary. When you name it, you're shown the lookalikes that you didn't rule out, the observation that would separate each, and how well you chose your looks.
+This is a terminal quiz that teaches beginning naturalists what to look at first. A tree is hidden, and you type what you'd inspect, such as `bark`, `leaf edge` or `buds`. The season limits what you can see, and trees of one species vary. When you name the tree, you're shown the lookalikes that you didn't rule out, the observation that would separate each, and how well you chose your looks.
+
+## How to play
+Build the program, and start it:
 
     stet build
-    tmp/main
     tmp/main --season winter --seed 3
+
+`--season` keeps you in one season, and `--seed` gives the same trees each time. Leave them out to get trees and seasons at random.
+
+The screen shows your notes, with a row for each *feature* of the tree. Type a feature and press Enter to see which *form* it takes on this tree. Each feature that you inspect counts as one *look*. Tab opens the field guide, which says which species can have each form. In this round, what you type is on the left, and the reply is on the right:
+
+    buds         buds: plump and green
+                 Look at the last few buds on a twig.
+    leaf edge    You can't see the leaf edge in winter, only in spring, summer or autumn.
+    branching    branching: opposite
+                 See whether the side shoots come in facing pairs or take turns.
+
+Now enter `Norway maple` to name the tree, and you get the verdict:
+
+    Accepted, but it was a guess. It was Norway maple.
+    You took 2 looks. Par was 3.
+
+    1 lookalike wasn't ruled out.
+
+    Look at the bark. On this tree: ridged
+      Sycamore  smooth or scaly
+
+    Your looks, starting from 16 species:
+       3 left  buds: plump and green  best
+       2 left  branching: opposite  best
+
+    The coach's route:
+       3 left  buds: plump and green
+       2 left  branching: opposite
+       1 left  bark: ridged
+
+    Best first look in winter: buds, which leaves 2.9 species on average.
+
+The name was right, but a sycamore would have looked the same so far, so it's a guess. Had you entered `bark` before the name, the verdict would have been "Identified!". If nothing in season tells the tree from another species, either name is accepted. The score, at the top of the screen, counts the trees that you identified, guessed and got wrong.
 
 | Key | What it does |
 |-|-|
@@ -75,6 +110,7 @@ A table has a column for each feature and a row for each species:
 - `/` and `or` always split a cell's forms, so write `0.5 inch` for `1/2 inch`.
 - A real species' row can be taken for headings, by the rule above about a second heading row, as `Hawthorn,thorns` is under `species,thorns`. Reword it, as in `Hawthorn,thorny`.
 - Commas in the headings of a semicolon table can make it be misread, so avoid them. So can semicolons in the headings of a comma table, or either in those of a table with tabs.
+- With the built-in table, `tree shape` spends a look on `leaf shape`, since `tree` is passed over, as it is in `is it an ash tree?`.
 - The typed line needs a terminal of seven rows, and the whole score needs about 50 columns. At 40 columns, a long reply is cut short.
 - On 2,000 species by 50 features, a hint or a verdict comes within a second. The time grows with the number of forms, so with more than about a dozen in every cell, a verdict can take longer.
 

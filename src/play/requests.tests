@@ -1,6 +1,6 @@
 // The replies to a line that isn't a whole name.
 import ../guide_csv
-import ../main { play_winter }
+import ../main { play, play_winter }
 
 with main
 
@@ -31,4 +31,9 @@ test "part of a species' second name fills in its first" {
 test "a full-width question mark doesn't ask for a hint" {
   expect play_winter(guide_csv.built_in, 2, ["？"])
     .contains(`The guide has no feature or species called "？".`)
+}
+
+test "tree shape spends a look on the leaf shape, as README.md's limits say" {
+  screen = play(guide_csv.built_in, "--season summer --seed 1", "tree shape\rAsh\r")
+  expect screen.contains("You took 1 look.") and screen.contains("leaf shape: ")
 }
