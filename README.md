@@ -61,12 +61,12 @@ Until you inspect a feature, its row says one of these:
 
 A row that says `no data` isn't a look, and costs nothing. You can still ask for it, and that counts like any other look.
 
-The notes never give the tree away, so a row says `no data` only when every tree that could have given your notes has that gap. An empty column says so from the start. A gap in just some species says `?` until your looks have narrowed the tree to those, so a `?` can still turn out to have no data. Neither a hint nor the coach's route takes a row that says `no data`, though they can take such a `?`.
+The notes never give the tree away, so a row says `no data` just when every species that could have given your notes has that gap. Such a species has each form that you saw, and no data where you found none. An empty column says so from the start. A gap in just some species says `?` until your looks have narrowed the tree to those, so a `?` can still turn out to have no data. The look then says so, and rules nothing out. Neither a hint nor the coach's route takes a row that says `no data`, though they can take such a `?`.
 
 ## Hints and par
 A hint says how many species fit your notes, and gives the best next look: the one that would leave the fewest on average. When no look could rule out more, it tells you to name the tree.
 
-The verdict marks each of your looks by what you knew before it, and not by how it turned out:
+The *coach* is the part of the program that gives the hints. In the verdict, it marks each of your looks by what you knew before it, and not by how it turned out:
 
 | Mark | What it means |
 |-|-|
@@ -74,7 +74,7 @@ The verdict marks each of your looks by what you knew before it, and not by how 
 | `better: buds` | It might have helped, but the buds would have left fewer on average |
 | `wasted` | It couldn't have ruled anything out, as when its row said `no data` |
 
-The coach's route is the looks that following the hints would have taken on this very tree, and par is their number. A tree is on par if you identify it with no hint, in no more looks than par. A repeated look doesn't count, and nor does a request that's unknown, ambiguous or out of season.
+The coach's route is the looks that following the hints would have taken on this very tree, and par is their number. A tree is on par if you identify it with no hint, in no more looks than par.
 
 ## Your own trees
 Sixteen trees of Britain and northern Europe are built in, with simplified descriptions. To change them, save the table, edit it in a spreadsheet or a text editor, and pass it back:
@@ -99,7 +99,7 @@ A table has a column for each feature and a row for each species:
 - A row with a name and only empty cells is refused, since it may be a section's title. For a species with no data at all, put `?` in a cell.
 - Forms are compared as they're spelled, apart from case, extra spaces and invisible characters.
 - The `(forms)` row lists the forms that each feature may have, written as in a species' cell. A species with any other form is refused, so add a new form there first. Missing data is always allowed, and an empty cell or a `?` in this row leaves its feature unchecked. A listed form that no species has is never shown.
-- The `(seasons)`, `(tip)` and `(forms)` rows are optional, and can be anywhere below the headings. List a feature's seasons one by one, as in `autumn winter` or `spring, summer or autumn`, and not as a range. A feature with `all`, `all year` or no seasons can be seen all year.
+- The `(seasons)`, `(tip)` and `(forms)` rows are optional, and can be anywhere below the headings. List a feature's seasons one by one, as in `autumn winter` or `spring, summer or autumn`, and not as a range. Leave out the field guide's `in`, since `in autumn or winter` is refused. A feature with `all`, `all year` or no seasons can be seen all year.
 
 ## Limits
 - Without a `(forms)` row, any other wording is taken as a form, just as it's spelled, so `double toothed` and `double-toothed` rule each other out. A feature's page in the field guide shows any that were spelled in two ways. The built-in table has the row, so a printed copy is checked from the start.
@@ -115,9 +115,9 @@ A table has a column for each feature and a row for each species:
 - On 2,000 species by 50 features, a hint or a verdict comes within a second. The time grows with the number of forms, so with more than about a dozen in every cell, a verdict can take longer.
 
 ## What's proved
-The proofs are about calls that return, so they don't rule out a panic. They cover what the quiz works out, and drawing that on the screen is only tested.
+The compiler proves these rules for every input. They're about what the quiz works out, and not about how the screen draws it. They cover the calls that return, so they don't rule out a panic.
 
-**The quiz,** for any table, once it has been read:
+**The quiz** keeps these rules on any table that has been read:
 - A species is ruled out just when you've observed a form that it can't have. Missing data, on either side, rules out nothing.
 - The hidden tree is never ruled out, and its name is always accepted. A name that your observations rule out is never accepted.
 - You can observe just the features that are in season, and looking doesn't change the tree.
@@ -125,48 +125,56 @@ The proofs are about calls that return, so they don't rule out a panic. They cov
 - The verdict has every lookalike that you didn't exclude, once each, and no others. The observation given for each does rule it out, and is one for this season if there is one. None is given only if no feature would do.
 - Of the observations that could be given, it's the one that excludes the most lookalikes, and a tie goes to the earlier column.
 - An accepted name counts as identified just when no remaining lookalike could be excluded this season.
-- A line that's understood as a feature inspects that feature, and one that's understood as a species' whole name is judged and scored, once. Any other leaves the tree, the notes and the score as they were. Understanding the line is only tested.
+- A line that's understood as a feature inspects that feature, and one that's understood as a species' whole name is judged and scored, once. Any other leaves the tree, the notes and the score as they were.
 
-**The coach.** A look's average is how many species it would leave, on average. Working out and comparing the averages is only tested. A look is useless if it couldn't rule out any species that your notes allow, or if it's at one of the gaps below.
-- There's a best first look whenever a feature is in season. It's the one in season with the lowest average, and a tie goes to the earlier column. That the verdict gives that look is only tested.
+**Your notes** are right about missing data:
+- A feature counts as `no data` just when it's missing for every species that could have given your notes.
+- A look at such a feature never shows a form.
+
+**The coach** keeps the rules below. In them, a look's *average* is the coach's figure for how many species it would leave. A look is *useless* if it couldn't rule out any species that your notes allow, or if its feature counts as `no data`.
+- The coach finds a best first look whenever a feature is in season. It's the one in season with the lowest average, and a tie goes to the earlier column.
 - A hint gives the number of species that your notes allow. Its look is in season, not yet inspected and not useless, and no other such look has a lower average. A tie goes to the earlier column. It tells you to name the tree just when there's no such look.
-- Neither a hint nor the coach's route takes a look at a feature that's a gap, given the notes before that look.
+- Neither a hint nor the coach's route takes a feature that counts as `no data`, given the notes before that look.
 - Following a hint uses up a feature, so the hints come to an end. Any name that your notes then allow is an identification.
 - A hint is worked out from the table, the season and your notes alone. Asking changes neither the tree nor the notes.
 - The verdict has each of your looks, in order. One is `wasted` just when it was useless, given the notes that you had before it.
-- The coach calls any other look `best` just when it's as good as the best next look, and otherwise names that look. That the verdict has the right one of those two marks for each look is only tested.
-- The count of trees on par rises just when a tree is identified, with no hint on that tree, in no more looks than the coach's route has. That the route is the one that the hints would take is only tested.
+- The coach calls any other look `best` just when it's as good as the best next look, and otherwise names that look.
+- The count of trees on par rises just when a tree is identified, with no hint on that tree, in no more looks than the coach's route has.
 
-**The gaps in your notes:**
-- The quiz counts a feature as a gap just when it's missing for every species that could have given your notes. Such a species has each form that you saw, and no data where you found none.
-- A look at one of those gaps never shows a form.
+**The tree** stays hidden:
+- It's looked at or judged only when you enter a line. That includes the looks on the coach's route.
+- Suppose that two trees have looked alike so far, and you enter the same line for each. Unless it names the tree, or is a look that shows a difference, you get the same reply, notes and score for both, and the same features count as `no data`.
 
-**Keeping the tree hidden:**
-- The tree is looked at or judged only when you enter a line. That includes the looks on the coach's route.
-- Suppose that two trees have looked alike so far, and you enter the same line for each. Unless it names the tree, or is a look that shows a difference, you get the same reply, notes, gaps and score for both.
-
-That a screen doesn't give the tree away by some other route is only tested.
-
-**Reading a table:**
-- In a table that's accepted, no form is blank, has a `?`, a `？`, a `,` or a `;`, or is one of the words for missing data. A cell that's just such a word is read as missing. Every feature has a season.
-- A cell that's read as forms has all of its parts, and no others.
+**The table's reader** keeps these rules:
+- In a table that's accepted, no form is empty, has a `?`, a `？`, a `,` or a `;`, or is one of the words for missing data. A cell that's just such a word is read as missing. Every feature has a season.
+- A cell that's read as forms has all of the parts that it was split into, and no others.
 - A species' row adds that species, with each cell under its own feature. A row of the wrong width is refused, unless it's empty.
 - Where the `(forms)` row lists a feature's forms, no species is read with any other, whether it's above that row or below it. That check refuses a species for nothing else, so missing data always passes it.
 - The `(forms)` row lists just the forms in its cells, and changes no feature or species. No other row changes the list.
 - A table is accepted only if it was read to its end, and no row was found to have a mistake.
 
-Parsing the CSV, tidying a cell, splitting it into parts and dropping its punctuation aren't proved, and nor is the list of words for missing data. Noticing missing data beside other words in a cell, telling a species' row from the others, reading the right seasons, refusing a second `(forms)` row and handing the rows that were read to the quiz are only tested. A reader that refused every table, or took every cell as missing, would also meet the rules above, so it's tests that show that a good table is read in full.
-
 ## What's only tested
-- **From a table's text to the verdict.** Generated tables are written in varied spellings and layouts, and rounds on them are compared with a plain model. That covers the seasons row too, and any seasons are read back from the field guide's words for them.
-- **The coaching.** On generated tables, the hints, the marks, the route and the trees on par are compared with a slow model that tries every tree.
-- **The rows that say `no data`.** On generated tables, the notes on the screen are compared with a slow model that tries every tree.
-- **That the `(forms)` row doesn't change play.** Generated tables, and the built-in one, give the same guide with the row as without it.
-- **Refusals.** Each kind of mistake is tried, and slips in a species' row of a generated table have to be reported at their line, as do a form that isn't listed, a second heading row, a section's title, and a mislabelled or repeated row about the features.
-- **How a cell is written.** Invisible characters change nothing, neither punctuation nor a remark turns missing data into a form, and a list gives just its forms or is refused, in each of the styles that are tried. A line break is refused just when it's inside a form, and a name stays whole inside its brackets and across an `or`.
-- **That the screens don't give the tree away.** The same keys are pressed for trees that differ only in what wasn't inspected, in every season, and the text, styles and cursor have to match.
-- **What the screens show,** including every lookalike under its observation, each count of the score under its own name, and the notes and the field guide's pages against the table. Forms have to stay in view beside long names, from 40 columns up.
-- Understanding what you type, the averages and the counts in the review, that trees are drawn evenly, and the command line.
+The rest is tried on examples and on generated inputs, and isn't proved.
+
+**Reading a table** is mostly tested. A reader that refused every table, or took every cell as missing, would meet the proved rules too.
+- Tests show that a good table is read in full and handed to the quiz. Generated tables are written in varied spellings and layouts, and rounds on them are compared with a plain model. That covers parsing the CSV, telling a species' row from the others, and reading the right seasons.
+- Every set of seasons is read back from a list such as `spring, summer or autumn`, or from `all year`.
+- Tidying a cell, splitting it, dropping its punctuation and the list of words for missing data are tested. Invisible characters change nothing, and neither punctuation nor a remark turns missing data into a form, apart from the limit on `NA` above. A list gives just its forms or is refused, in each of the styles that are tried. A line break is refused just when it's inside a form, and a name stays whole inside its brackets and across an `or`.
+- The `(forms)` row doesn't change play. Generated tables, and the built-in one, give the same guide with the row as without it.
+- Each kind of mistake is refused. Slips in a species' row of a generated table have to be reported at their line, as do a form that isn't listed, a second heading row, a section's title, and a mislabelled or repeated row about the features, such as a second `(forms)` row.
+
+**Parts of the coaching** are tested. On generated tables, the hints, the marks, the route and the trees on par are compared with a slow model that tries every tree. Only tests show these things:
+- The averages are worked out and compared correctly, and the number of species left after each look is right.
+- The verdict gives the coach's best first look, and has the right one of `best` and `better` for each of your looks.
+- The coach's route is the one that the hints would take.
+
+**The screens** are tested.
+- They don't give the tree away. The same keys are pressed for trees that differ only in what wasn't inspected, in every season, and the text, styles and cursor have to match.
+- On generated tables, the rows that say `no data` are compared with a slow model that tries every tree.
+- Every lookalike is shown under its observation, and each count of the score under its own name. The notes and the field guide's pages match the table. Forms stay in view beside long names, from 40 columns up.
+
+**The program as a whole** is tested.
+- Tests cover understanding what you type, drawing trees evenly, the command line and the round shown above.
 - The built program is played on a real terminal, including on tables of 2,000 species. With a route of 50 looks, each hint and the verdict have to come within a second.
 
-That a guide has a species, with a name and a cell for each feature, is a condition on its type, which is checked at run time wherever the compiler can't prove it. The built-in descriptions haven't been checked by a botanist.
+A table that has been read has a species, and each species has a name and a cell for each feature. That's checked at run time wherever the compiler can't prove it. The built-in descriptions haven't been checked by a botanist.

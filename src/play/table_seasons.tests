@@ -23,6 +23,7 @@ test "other wordings of the seasons are refused" {
   (cell, quoted) = each(
     ("all but winter", "all but winter"),
     ("and", "and"),
+    ("in autumn or winter", "in"),
     ("autumn and", "and"),
     ("spring to autumn", "to"),
   )
