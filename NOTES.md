@@ -17,35 +17,37 @@
 14. Neither a hint nor the coach's route takes a look whose row says `no data`.
 
 ## Other rules
+These are the ones that neither SPEC.md nor README.md gives.
+
+### The quiz
 - The species, the season and each varying form are drawn evenly, and afresh for each tree, so a species can come up twice running.
 - "Indistinguishable" is about the tree in front of her. Where two species overlap in a feature that varies, the other name is accepted if this tree shows a form that both can have, and refused if it shows one that the other can't.
-- A right name on too little evidence is accepted as a guess, which is scored apart from an identification.
 - A feature's seasons hold for every species, so an evergreen's leaves are hidden in winter if the others' are.
-- Where the table has no data for the hidden tree's feature, the look says so, and rules nothing out. It never shows a made-up form.
-- A feature that's in season and not yet inspected says `no data` just when a look would find none on every tree that could have given her notes. Such a tree's species has each form that she saw, and has no data where she found none. That rules no species out, for a hint or a verdict. Any other gap says `?` until her notes settle it, because of rule 6.
-- `n/a`, `unknown`, `not known`, `not recorded` and `no data` also mean missing data, however they're punctuated, and so does punctuation alone, such as a dash, `...` or `*`. `missing`, `none` and symbols such as `+` are ordinary forms. A cell is refused if it has a `?` or a full-width `？` beside a form, or any of those five as whole words beside another word, as in `smooth / unknown`, `n/a - evergreen` or `not known to peel`. `NA` is a word in some languages, so beside others it's refused only where a separator, brackets, a colon or a dash sets it off, as in `NA - evergreen`.
-- Characters that can't be seen, such as a zero-width space or a soft hyphen, are dropped from the table and ignored in a typed line. Control characters aren't.
-- `and/or` separates forms as `or` does. A list that can't be split for sure is refused: one that starts with `either`, one that's split inside brackets, and one with a stray `or` or `and` beside a `/`.
-- A comma or a semicolon is refused anywhere in a form, as in `smooth,` or `1,5 cm`, and so are those of East Asian and Arabic keyboards. A line break is allowed around a form, such as after a `/`, and inside the words for missing data.
-- Seasons are listed one by one, between spaces, commas, `;`, `/`, `&` or `+`, and one `and` or `or` may stand between two of them. Any other mark or word is refused, so a range such as `spring-autumn` is. `all` and `all year` have to stand alone, and any other wording with `all` is quoted whole when it's refused.
-- A row that begins with `seasons`, `tip`, `forms` or `form` without its round brackets is refused, and so is a second copy of any of those rows.
-- A cell with only spaces or characters that can't be seen is empty, so it doesn't make a section's title a species.
-- A form that isn't listed is reported in lower case, at its species' line. Only one mistake is reported, and a species above the `(forms)` row is checked when that row is reached.
-- In a name or a heading, pairs of round brackets may be nested, and a bracket with no partner doesn't stop a `/` from separating names. `and/or` is part of a name in any case, but only as whole words with no space at the `/`.
-- No two features or species may share a name, ignoring case, punctuation and symbols.
-- A tree is named once. Part of a species' name only fills in the rest, and needs a second Enter.
-- A name may be typed in a sentence. One that fits two names, as `is it a tulip tree?` fits Tulip and Tulip tree, is ambiguous.
-- A request that's unknown, ambiguous or out of season costs nothing.
-- The quiz doesn't say which species are still possible until the tree is named. A hint says only how many, and names no species and no form, apart from any in the tip.
-- Of the observations that would separate a lookalike, the one shown excludes the most lookalikes. A tie goes to the earlier column.
-- The best first look is the one in season that leaves the fewest species on average. Averages are compared exactly, and a tie goes to the earlier column. It's given even if it's useless.
-- The best next look is worked out in the same way, among the species that her notes haven't ruled out and the features that she hasn't inspected. Each of those species is equally likely, and so is each of its forms. One with no data for the feature would leave them all.
-- A look is useless if it would leave them all, whichever of them the tree was, or if its row said `no data` just before it. That changes no other look's average, and not the number of species that fit. If only useless looks remain, or none, there's no best next look, and a hint says to name the tree. That counts as a hint too.
-- `hint` and `help` are read as names are, ignoring case and punctuation, but only as the whole line. A `?` has to stand alone, so `Beech?` names the tree. A feature or a species with `hint` or `help` as one of its whole names keeps that word.
-- Each look is marked by the notes that she had before it, and never by how it turned out: `wasted` if it was useless, else `best` if it was or tied with the best next look, and else with the better look.
-- The coach's route is the looks that following the hints from the start would take on this very tree, and par is their number. It's left out if it's empty, or if she took the same looks in the same order.
-- A repeated look, a hint, and a request that's unknown, ambiguous or out of season aren't looks.
-- A tree is on par if it's identified, with no hint, in no more looks than par.
+- The quiz doesn't say which species are still possible until the tree is named. A hint names no species and no form, apart from any in the tip.
 - A long name wraps, so that the forms beside it keep half of the room.
 - The score isn't saved.
 - The exit code is 1 for a table or a terminal that can't be used, 2 for a wrong command line, 101 if `--print-table` can't write its output, and 130 after Ctrl-C.
+
+### What she types
+- A repeated look and a request that's unknown, ambiguous or out of season aren't looks, and cost nothing. A hint isn't a look either.
+- A tree is named once. Part of a species' name only fills in the rest, and needs a second Enter.
+- A name may be typed in a sentence. One that fits two names, as `is it a tulip tree?` fits Tulip and Tulip tree, is ambiguous.
+- `hint` and `help` are read as names are, ignoring case and punctuation, but only as the whole line, and only a whole name in the table takes their place. A `?` has to stand alone, so `Beech?` names the tree.
+
+### The coach
+- A look's average is taken over the species that her notes haven't ruled out. Each is equally likely, and so is each of its forms. One with no data for the feature would leave them all. Averages are compared exactly, and a row that says `no data` changes no other look's.
+- The best first look is given even if it's useless.
+- Being told to name the tree counts as having had a hint.
+- The verdict leaves out the coach's route if it's empty, or if she took the same looks in the same order.
+
+### The table
+- Besides README.md's words for missing data, there are `n/a`, `NA` and `no data`. All of them count however they're punctuated, and so does punctuation alone, such as `...` or `*`. `missing`, `none` and symbols such as `+` are ordinary forms.
+- A cell is refused if it has a `?` or a full-width `？` beside a form, or missing data as whole words beside another word, as in `smooth / unknown` or `not known to peel`. `NA` is refused only where a separator, brackets, a colon or a dash sets it off, as in `NA - evergreen`.
+- Characters that can't be seen, such as a zero-width space or a soft hyphen, are dropped from the table and ignored in a typed line, though control characters aren't. A cell with only spaces or dropped characters is empty, so it doesn't make a section's title a species.
+- `and/or` separates forms as `or` does. A list that can't be split for sure is refused: one that starts with `either`, one that's split inside brackets, and one with a stray `or` or `and` beside a `/`.
+- A comma or a semicolon is refused anywhere in a form, as in `smooth,` or `1,5 cm`, and so are those of East Asian and Arabic keyboards. A line break is allowed around a form, such as after a `/`, and inside the words for missing data.
+- Spaces, commas, `;`, `/`, `&` and `+` separate seasons, and one `and` or `or` may stand between two of them. Any other mark or word is refused. `all` and `all year` have to stand alone, and any other wording with `all` is quoted whole when it's refused.
+- A row that begins with `seasons`, `tip`, `forms` or `form` without its round brackets is refused, and so is a second copy of any of those rows.
+- A form that isn't listed is reported in lower case, at its species' line. Only one mistake is reported, and a species above the `(forms)` row is checked when that row is reached.
+- In a name or a heading, pairs of round brackets may be nested, and a bracket with no partner doesn't stop a `/` from separating names. `and/or` is part of a name in any case, but only as whole words with no space at the `/`.
+- No two features or species may share a name, ignoring case, punctuation and symbols.
