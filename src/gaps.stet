@@ -53,13 +53,25 @@ pub fn GapFinder.is_known_gap(self, feature: Size) -> Bool {
   @alike.all(at => @trees.species[at].cells[feature] is :missing)
 }
 
-// Returns that for each feature.
+// Returns that for every feature at once. This goes species by species, as the table is stored,
+// since asking about each feature in turn is slower where many columns are empty.
 pub fn GapFinder.known_gaps(self) -> List<Bool> {
   claim every notes: List<Observation> {
     if @follows(@trees, notes) { are_gaps(result, @trees, notes) }
   }
 
-  List.filled_by(@trees.features.size, feature => @is_known_gap(feature))
+  var gaps = List.filled(@trees.features.size, true)
+  for done, at in @alike {
+    invariant every feature, is_marked in gaps {
+      is_marked == every each in @alike[..done] { @trees.species[each].cells[feature] is :missing }
+    }
+
+    for feature, cell in @trees.species[at].cells {
+      if cell is not :missing { gaps[feature] = false }
+    }
+  }
+
+  gaps
 }
 
 fn Observation.could_be_of(self, species: Species) -> Bool {
